@@ -16,7 +16,13 @@ BadMeasure is Shown {
 }
 
 // A character with its accents, at the bytes from start to end of its line. Nothing splits one.
-pub data Character { start: Size, end: Size, width: Width, is_space: Bool }
+pub data Character {
+  start: Size,
+  end: Size,
+  width: Width,
+  is_space: Bool,
+  starts_word: Bool,  // A line may break before it, even with no space there.
+}
 
 // A measure, with its answers for printable ASCII worked out beforehand.
 pub type Ruler { measure: fn(Str) -> Int, ascii_widths: List<Int> }
@@ -39,7 +45,7 @@ fn Ruler.grapheme_width(self, grapheme: Str) -> Width {
 pub fn Ruler.width(self, line: Str) -> Size { total_width(@characters(line)) }
 
 pub fn Ruler.characters(self, line: Str) -> List<Character> {
-  var characters = List<Character>(), start = 0
+  var characters = List<Character>(), start = 0, previous = ' '
   characters.reserve(line.size)
   for grapheme in unicode.graphemes(line) {
     end = start + grapheme.size
@@ -51,10 +57,12 @@ pub fn Ruler.characters(self, line: Str) -> List<Character> {
       base = Character { ..base, end, width: base.width + width, is_space: false }
     } else {
       is_space = grapheme.size == first.utf8_size() and is_breaking_space(first)
-      characters.push(Character { start, end, width, is_space })
+      starts_word = is_word_boundary(previous, first)
+      characters.push(Character { start, end, width, is_space, starts_word })
     }
 
     start = end
+    previous = first
   }
 
   characters
@@ -73,3 +81,18 @@ pub fn is_breaking_space(c: Char) -> Bool {
 }
 
 fn is_spacing_mark(c: Char) -> Bool { Int(c) > 127 and unicode.category(c) is :spacing_mark }
+
+// Chinese and Japanese have no spaces, and break between any two letters, but not so as to strand a
+// bracket or a full stop.
+fn is_word_boundary(before: Char, after: Char) -> Bool {
+  if Int(before) < 128 and Int(after) < 128 { return false }
+  if before == '\u{200b}' { return true }  // This is the zero-width space.
+
+  if is_opening(before) or (before.is_space() and not is_breaking_space(before)) { return false }
+  is_wide_opening = is_opening(after) and unicode.char_width(after) == 2
+  is_wide_opening or unicode.script(after) is :han | :hiragana | :katakana
+}
+
+fn is_opening(c: Char) -> Bool {
+  unicode.category(c) is :open_punctuation | :initial_punctuation
+}

@@ -1,0 +1,139 @@
+// Fits one line of a cell into a width, by wrapping or truncating it.
+import ./characters { BadMeasure, Character, Ruler, total_width }
+
+// One line of a cell's text, and its width under the measure in use.
+pub data Line { text: Text, width: Size }
+
+// The characters from start to end, which go on one line.
+data Run { start: Size, end: Size }
+
+spec fn width_of(characters: [Character]) -> Int { characters.sum(each => each.width) }
+
+spec fn only_spaces(characters: [Character], start: Int, end: Int) -> Bool {
+  every at in max(start, 0)..min(end, characters.size) { characters[at].is_space }
+}
+
+spec fn end_of(runs: [Run]) -> Int {
+  if runs.size == 0 { 0 } else { runs[runs.size - 1].end }
+}
+
+// Returns the least width that a line can be wrapped to. Spaces can be dropped, so they don't
+// count.
+pub fn widest_character(characters: [Character]) -> Size {
+  claim every each in characters { each.is_space or each.width <= result }
+  claim result == 0 or any each in characters { not each.is_space and each.width == result }
+
+  var widest = 0
+  for each in characters {
+    if not each.is_space { widest = max(widest, each.width) }
+  }
+
+  widest
+}
+
+// Returns the least width that a line can be wrapped to with its words and its indentation whole.
+pub fn widest_word(characters: [Character]) -> Size {
+  var widest = 0, word = 0, is_indentation = true
+  for each in characters {
+    if not is_indentation and can_break_before(each) { word = 0 }
+    if not each.is_space { is_indentation = false }
+    if is_indentation or not each.is_space { word += each.width }
+    widest = max(widest, word)
+  }
+
+  widest
+}
+
+fn can_break_before(character: Character) -> Bool { character.is_space or character.starts_word }
+
+// Returns how many characters from the start fit in the width.
+fn count_fitting(characters: [Character], width: Size) -> Size {
+  claim result <= characters.size and width_of(characters[..result]) <= width
+  claim result == characters.size or width_of(characters[..result + 1]) > width
+
+  var used = 0
+  for at, each in characters {
+    invariant used == width_of(characters[..at]) and used <= width
+
+    if used + each.width > width { return at }
+    used += each.width
+  }
+
+  characters.size
+}
+
+// Returns how many characters are left without the spaces at the end.
+fn count_before_spaces(characters: [Character]) -> Size {
+  claim result <= characters.size and only_spaces(characters, result, characters.size)
+
+  last = characters.find_last_where(each => not each.is_space) else return 0
+  last + 1
+}
+
+// Returns how many characters the next line uses up. It ends between words if it can.
+fn next_break(characters: [Character], width: Size) -> Size {
+  claim result <= characters.size and width_of(characters[..result]) <= width
+  claim result > 0 or characters.size == 0 or characters[0].width > width
+
+  fitting = count_fitting(characters, width)
+  if fitting == characters.size { return fitting }
+  before_break = characters[1..fitting + 1].find_last_where(can_break_before) else return fitting
+  before_break + 1
+}
+
+fn wrap_runs(characters: [Character], width: Size) -> List<Run> {
+  require characters.all(each => each.is_space or each.width <= width)
+
+  // Each line fits.
+  claim every run in result {
+    run.start < run.end <= characters.size and width_of(characters[run.start..run.end]) <= width
+  }
+
+  // The lines are in order, nothing is on two of them, and only spaces are on none.
+  claim every at, run in result {
+    end_of(result[..at]) <= run.start and only_spaces(characters, end_of(result[..at]), run.start)
+  }
+
+  claim only_spaces(characters, end_of(result), characters.size)
+  claim terminates
+
+  var runs = List<Run>(), start = 0
+  while start < characters.size {
+    decreases characters.size - start
+
+    next = start + next_break(characters[start..], width)
+    end = start + count_before_spaces(characters[start..next])
+    if end > start { runs.push(Run { start, end }) }
+    start =
+      next + (characters[next..].find_where(each => not each.is_space) else characters.size - next)
+  }
+
+  runs
+}
+
+// The width has to be at least that of the line's widest character.
+pub fn wrap(line: Str, width: Size, ruler: Ruler) -> List<Line> {
+  characters = ruler.characters(line)
+  wrap_runs(characters, width).map(run => line_of(line, characters[run.start..run.end]))
+}
+
+// Keeps as much of the start of a line as leaves room for the ellipsis, and adds that.
+pub fn truncate(line: Str, width: Size, ellipsis: Line, ruler: Ruler) -> Line {
+  require ellipsis.width <= width
+  claim if succeeds {
+    result.width <= width and result.text.ends_with(ellipsis.text)
+  }
+
+  characters = ruler.characters(line)
+  fitting = characters[..count_fitting(characters, width - ellipsis.width)]
+  kept = line_of(line, fitting[..count_before_spaces(fitting)])
+  Line { text: kept.text + ellipsis.text, width: kept.width + ellipsis.width }
+}
+
+fn line_of(line: Str, characters: [Character]) -> Line {
+  claim result.width == width_of(characters)
+
+  if characters.is_empty() { return Line { text: "", width: 0 } }
+  text = line[characters[0].start..characters[characters.size - 1].end]
+  Line { text, width: total_width(characters) }
+}
