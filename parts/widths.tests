@@ -1,0 +1,56 @@
+fn prose(words: Size, full: Size, weight: Width = 1) -> Demand {
+  Demand { minimum: 0, preferred: none, weight, need: Need { least: 1, words, full } }
+}
+
+fn widths_in(available: Int?, demands: [Demand], should_fill: Bool = false) -> List<Size> {
+  negotiate(demands, Room { available, borders: 0, should_fill })
+}
+
+test "with room to spare, each column gets its preference" {
+  demands = [
+    prose(3, 10),
+    Demand { ..prose(3, 10), preferred: 6 },
+    Demand { ..prose(1, 2), minimum: 4 },
+  ]
+  expect widths_in(each(none, some(20), some(Int.max_value())), demands) == [10, 6, 4]
+}
+
+test "a minimum outranks a preference" {
+  expect widths_in(80, [Demand { ..prose(3, 10), minimum: 5, preferred: 2 }]) == [5]
+}
+
+test "whole words come before anyone's preference" {
+  expect widths_in(12, [prose(2, 50, 100), prose(9, 9)]) == [3, 9]
+}
+
+test "what's left is shared by weight, and a column that's satisfied passes its share on" {
+  expect widths_in(42, [prose(1, 99, 3), prose(1, 99)]) == [31, 11]
+  expect widths_in(42, [prose(1, 7, 3), prose(1, 99)]) == [7, 35]
+}
+
+test "a column of weight 0 gets only what no other wants" {
+  expect widths_in(12, [prose(1, 9, 0), prose(1, 9)]) == [3, 9]
+  expect widths_in(30, [prose(1, 9, 0), prose(1, 9)], true) == [9, 21]
+  expect widths_in(30, [prose(1, 9, 0), prose(1, 9, 0)], true) == [15, 15]
+}
+
+test "a refusal counts the borders" {
+  available = each(Int.min_value(), 0, 11)
+  room = Room { available, borders: 7, should_fill: false }
+  demands = [Demand { ..prose(1, 9), minimum: 4 }, prose(1, 9)]
+  expect negotiate(demands, room) fails TooNarrow { needed: 12, available }
+}
+
+type Small = Int where 0 <= it <= 12
+
+test "more room never makes a column narrower" (
+  first: (Small, Small, Small),
+  rest: List<(Small, Small, Small)>,
+  spare: u8,
+  should_fill: Bool,
+) {
+  demands = ([first] + rest).map(((words, full, weight)) => prose(words, full, weight))
+  before = widths_in(demands.size + spare, demands, should_fill)
+  after = widths_in(demands.size + spare + 1, demands, should_fill)
+  for at, width in before { expect after[at] >= width }
+}
