@@ -1,0 +1,86 @@
+// The border styles, and how they're drawn under a measure that may find their glyphs wide.
+import ./characters { Ruler, Width }
+import ./fitting { Line }
+
+// The glyphs are the two strokes, and then the nine junctions in reading order.
+pub table Border | glyphs: Str   | has_frame: Bool | has_rules: Bool {
+  single         | "─│┌┬┐├┼┤└┴┘" | true            | true
+  rounded        | "─│╭┬╮├┼┤╰┴╯" | true            | true
+  heavy          | "━┃┏┳┓┣╋┫┗┻┛" | true            | true
+  double         | "═║╔╦╗╠╬╣╚╩╝" | true            | true
+  ascii          | "-|+++++++++" | true            | true
+  plain          | "-          " | false           | true
+  blank          | "           " | false           | false
+}
+
+// The strokes that meet where a boundary between columns crosses a line of output.
+pub data Arms { up: Bool, down: Bool, left: Bool, right: Bool }
+
+// A border style that has been measured. Each boundary between columns is `thickness` wide,
+// whichever glyph is drawn in it.
+pub type Pen {
+  pub readonly border: Border,
+  pub readonly padding: Width,
+  pub readonly thickness: Size,
+  horizontal: Line,
+  vertical: Line,
+  junctions: List<Line>,
+  filler: Text,  // This is 1 wide, and makes up what a wide horizontal stroke can't.
+}
+
+pub fn Pen.new(border: Border, padding: Width, ruler: Ruler) -> Pen {
+  glyphs = border.glyphs.char_list().map(c => Line { text: "{c}", width: ruler.width("{c}") })
+
+  // A boundary of no width would let neighboring cells seem to run together.
+  var thickness = 1
+  for glyph in glyphs[1..] { thickness = max(thickness, glyph.width) }
+
+  Pen {
+    border,
+    padding,
+    thickness,
+    horizontal: glyphs[0],
+    vertical: glyphs[1],
+    junctions: glyphs[2..],
+    filler: if ruler.width("-") == 1 { "-" } else { " " },
+  }
+}
+
+// Returns the width between the text of two neighboring columns.
+pub fn Pen.gap(self) -> Size { @thickness + 2 * @padding }
+
+// Returns the width of all that isn't the columns' own.
+pub fn Pen.borders_width(self, column_count: Size) -> Size {
+  require column_count > 0
+
+  (column_count - 1) * @gap() + if @border.has_frame { 2 * (@thickness + @padding) } else { 0 }
+}
+
+pub fn Pen.add_rule(self, edit out: Text, width: Size) {
+  strokes = if @horizontal.width == 0 { 0 } else { width / @horizontal.width }
+  for _ in 0..strokes { out.add(@horizontal.text) }
+  for _ in strokes * @horizontal.width..width { out.add(@filler) }
+}
+
+pub fn Pen.add_boundary(self, edit out: Text, arms: Arms) {
+  if not arms.up and not arms.down { return @add_rule(edit out, @thickness) }
+
+  glyph = if arms.left or arms.right {
+    @junctions[3 * third(arms.up, arms.down) + third(arms.left, arms.right)]
+  } else {
+    @vertical
+  }
+
+  out.add(glyph.text)
+  spare = @thickness - glyph.width
+  if arms.right { @add_rule(edit out, spare) } else { add_spaces(edit out, spare) }
+}
+
+// Says whether a junction is at the start, in the middle or at the end of a stroke through it.
+fn third(has_before: Bool, has_after: Bool) -> Size {
+  if not has_before { 0 } else if has_after { 1 } else { 2 }
+}
+
+pub fn add_spaces(edit out: Text, count: Size) {
+  for _ in 0..count { out.push(' ') }
+}
