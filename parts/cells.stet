@@ -1,0 +1,66 @@
+// A cell's text: what width it needs, and how it's fitted to the width that it gets.
+import ./characters { Ruler, total_width }
+import ./cleaning { clean_lines }
+import ./fitting { Line }
+import ./widths { Need }
+
+pub type Align = left | right | center
+pub type Overflow = wrap | truncate
+
+// What a truncated line ends with.
+pub table Ellipsis | mark: Str {
+  single           | "…"
+  dots             | "..."
+  tilde            | "~"
+}
+
+// Makes and fits cells under one measure.
+pub type Typesetter { pub readonly ruler: Ruler, ellipsis: Line }
+
+pub data Cell { align: Align, overflow: Overflow, lines: List<Line>, need: Need }
+
+pub fn Typesetter.new(take ruler: Ruler, ellipsis: Ellipsis) -> Typesetter {
+  Typesetter { ellipsis: Line { text: ellipsis.mark, width: ruler.width(ellipsis.mark) }, ruler }
+}
+
+pub fn Typesetter.cell(self, text: Str, align: Align, overflow: Overflow) -> Cell {
+  var lines = List<Line>(), need = Need {}
+  for line in take clean_lines(text) {
+    characters = @ruler.characters(line)
+    full = total_width(characters)
+    need = need.or(match overflow {
+      :wrap => Need {
+        least: fitting.widest_character(characters),
+        words: fitting.widest_word(characters),
+        full,
+      }
+      :truncate => Need { least: min(full, @ellipsis.width), full }
+    })
+
+    lines.push(Line { text: line, width: full })
+  }
+
+  Cell { align, overflow, lines, need }
+}
+
+pub fn Typesetter.fit(self, edit cell: Cell, width: Size) {
+  require width >= cell.need.least
+  claim if succeeds {
+    every line in cell.lines { line.width <= width }
+  }
+
+  if cell.lines.all(line => line.width <= width) { return }
+  var fitted = List<Line>()
+  for line in cell.lines {
+    if line.width <= width {
+      fitted.push(line)
+    } else {
+      match cell.overflow {
+        :wrap => fitted.append(fitting.wrap(line.text, width, @ruler))
+        :truncate => fitted.push(fitting.truncate(line.text, width, @ellipsis, @ruler))
+      }
+    }
+  }
+
+  cell.lines = fitted
+}

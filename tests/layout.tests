@@ -1,0 +1,119 @@
+import texttable { BadMeasure, Border, Column, Table, TooNarrow }
+import ./helpers { Texts, titled }
+
+data Fruit { name: Text, count: Int }
+
+fn name(fruit: Fruit) -> Text { fruit.name }
+fn count(fruit: Fruit, unit: Str) -> Text { "{fruit.count} {unit}" }
+fn is_total(fruit: Fruit) -> Bool { fruit.name == "Total" }
+
+test "rows of the caller's own type become a table" {
+  fruits = Table<Fruit> {
+    columns: [
+      Column { title: "Fruit", text: name },
+      Column { text: count(_, "kg"), align: :right },
+    ],
+    has_rule_above: is_total,
+  }
+
+  rows = [
+    Fruit { name: "Pe\u{302}che", count: 9 },
+    Fruit { name: "りんご", count: 12 },
+    Fruit { name: "Total", count: 21 },
+  ]
+
+  expect fruits.render(rows) == [
+    "┌────────┬───────┐",
+    "│ Fruit  │       │",
+    "├────────┼───────┤",
+    "│ Pe\u{302}che  │  9 kg │",
+    "│ りんご │ 12 kg │",
+    "├────────┼───────┤",
+    "│ Total  │ 21 kg │",
+    "└────────┴───────┘",
+  ]
+}
+
+test "each line of a cell is aligned on its own" {
+  var sheet = titled(["", "", ""])
+  sheet.columns[1].align = :center
+  sheet.columns[2].align = :right
+  expect sheet.render([["a\nbcd", "a\nbcde\nfg", "a\nbcd"]]) == [
+    "┌─────┬──────┬─────┐",
+    "│ a   │  a   │   a │",
+    "│ bcd │ bcde │ bcd │",
+    "│     │  fg  │     │",
+    "└─────┴──────┴─────┘",
+  ]
+}
+
+fn drawn(border: Border, padding: texttable.Width) -> List<Text> {
+  Table { ..titled(["A", "B"]), border, padding }.render([["1", "22"]])
+}
+
+test "border styles" {
+  expect drawn(:rounded, 0) == ["╭─┬──╮", "│A│B │", "├─┼──┤", "│1│22│", "╰─┴──╯"]
+  expect drawn(:heavy, 0) == ["┏━┳━━┓", "┃A┃B ┃", "┣━╋━━┫", "┃1┃22┃", "┗━┻━━┛"]
+  expect drawn(:double, 0) == ["╔═╦══╗", "║A║B ║", "╠═╬══╣", "║1║22║", "╚═╩══╝"]
+  expect drawn(:ascii, 0) == ["+-+--+", "|A|B |", "+-+--+", "|1|22|", "+-+--+"]
+  expect drawn(:plain, 1) == ["A   B ", "-- ---", "1   22"]
+  expect drawn(:blank, 2) == ["A     B ", "1     22"]
+}
+
+test "a table with no cells has no lines, and one with no rows keeps its header" {
+  expect titled([]).render([["a"]]) == []
+  expect titled([""]).render([]) == []
+  expect titled(["A"]).render([]) == ["┌───┐", "│ A │", "└───┘"]
+  expect titled([""]).render([[""]]) == ["┌──┐", "│  │", "└──┘"]
+}
+
+test "columns wrap or truncate to fit, but a title is never truncated" {
+  var sheet = Table { ..titled(["Note", "File name"]), max_width: 18 }
+  sheet.columns[1].overflow = :truncate
+  expect sheet.render([["paid in full", "invoice.pdf\nnone"]]) == [
+    "┌────────┬───────┐",
+    "│ Note   │ File  │",
+    "│        │ name  │",
+    "├────────┼───────┤",
+    "│ paid   │ invo… │",
+    "│ in     │ none  │",
+    "│ full   │       │",
+    "└────────┴───────┘",
+  ]
+}
+
+test "a table fills its width only when asked" {
+  var sheet = Table { ..titled(["", ""]), max_width: 17 }
+  sheet.columns[1].weight = 3
+  expect sheet.render([["a", "b"]])[1] == "│ a │ b │"
+  expect Table { ..sheet, should_fill: true }.render([["a", "b"]])[1] == "│ a   │ b       │"
+}
+
+test "the width needed allows for minimums, wide characters and the ellipsis" {
+  var sheet = Table { ..titled(["", "", ""]), max_width: 18, ellipsis: :dots }
+  sheet.columns[0].min_width = 4
+  sheet.columns[2].overflow = :truncate
+  rows: List<Texts> = [["a", "日", "abcd"]]
+  expect sheet.render(rows) fails TooNarrow { needed: 19, available: 18 }
+  expect Table { ..sheet, max_width: 19 }.render(rows)[1] == "│ a    │ 日 │ ... │"
+}
+
+// Terminals set up for East Asian text draw these 2 wide.
+fn east_asian(character: Str) -> Int {
+  if "─│┌┬┐├┼┤└┴┘…°".contains(character) { 2 } else { texttable.display_width(character) }
+}
+
+test "the user's measure applies to the borders and the ellipsis too" {
+  var sheet = Table { ..titled(["", ""]), max_width: 17, measure: east_asian }
+  sheet.columns[1].overflow = :truncate
+  expect sheet.render([["5°", "abcdef"]]) == ["┌──-┬───┐", "│ 5° │ ab… │", "└──-┴───┘"]
+}
+
+fn like_wcwidth(character: Str) -> Int {
+  if character == "\u{378}" { -1 } else { 1 }
+}
+
+test "a negative width is refused" {
+  sheet = Table { ..titled([""]), measure: like_wcwidth }
+  expect sheet.render([["a\u{378}"]]) fails BadMeasure { character: "\u{378}", width: -1 }
+}
