@@ -121,7 +121,7 @@ fn Table.negotiate_widths(self, grid: Grid, pen: Pen) -> List<Size> {
   }
 
   borders_width = pen.borders_width(@columns.size)
-  widths.negotiate(demands, Room {
+  widths.negotiate(demands, [], Room {
     available: @max_width,
     borders: borders_width,
     should_fill: @should_fill,

@@ -15,6 +15,9 @@ pub fn Need.or(self, other: Need) -> Need {
 // What a column asks for: its user's settings, and the need of the cells that are in it alone.
 pub data Demand { minimum: Width, preferred: Width?, weight: Width, need: Need }
 
+// What a cell needs of the columns from start to end together, besides the gaps between them.
+pub data SpanDemand { start: Size, end: Size, need: Need } where start < end
+
 // The table needs at least `needed` columns of the terminal, borders included.
 pub data TooNarrow { needed: Int, available: Int }
 
@@ -27,18 +30,29 @@ TooNarrow is Shown {
 // The width that a table may take, how much of it the borders use, and whether to use it all.
 pub data Room { available: Int?, borders: Size, should_fill: Bool }
 
+// Whether the widths meet every minimum: the users' own, the cells' and the spans'.
+spec fn meets_minimums(widths: [Size], demands: [Demand], spans: [SpanDemand]) -> Bool {
+  widths.size == demands.size
+    and (every at, demand in demands {
+      widths[at] >= demand.minimum and widths[at] >= demand.need.least
+    })
+    and (every span in spans { holds(widths, span) })
+}
+
+spec fn holds(widths: [Size], span: SpanDemand) -> Bool {
+  span.end <= widths.size and widths[span.start..span.end].sum() >= span.need.least
+}
+
 // Starts each column at its minimum, and hands out what's left in rounds: first to keep words
 // whole, then to reach the preferences, and then, if asked, to fill the room.
-pub fn negotiate(demands: [Demand], room: Room) -> List<Size> {
-  require demands.size > 0
-  spec needed = room.borders + demands.sum(demand => max(demand.minimum, demand.need.least))
+pub fn negotiate(demands: [Demand], spans: [SpanDemand], room: Room) -> List<Size> {
+  require demands.size > 0, spans.all(span => span.end <= demands.size)
+  spec needed = room.borders + least_widths(demands, spans).sum()
 
-  claim fails == (room.available is some(available) and available < needed)
-  claim if succeeds { result.size == demands.size }
-  claim if succeeds {
-    every at, demand in demands {
-      result[at] >= demand.minimum and result[at] >= demand.need.least
-    }
+  claim if room.available is some(available) and available < needed {
+    fails TooNarrow { needed, available }
+  } else {
+    succeeds and meets_minimums(result, demands, spans)
   }
 
   claim if succeeds and room.available is some(available) {
@@ -46,39 +60,132 @@ pub fn negotiate(demands: [Demand], room: Room) -> List<Size> {
     used <= available and (used == available or not room.should_fill)
   }
 
-  minimums: List<Size> = demands.map(demand => max(demand.minimum, demand.need.least))
-  preferences: List<Size> = demands.map(demand => demand.preferred else demand.need.full)
-  available = room.available else return at_least(minimums, preferences)
+  preferences = preferred_widths(demands, spans)
+  available = room.available else return preferences
+  minimums = least_widths(demands, spans)
   least = room.borders + minimums.sum()
   if available < least { fail TooNarrow { needed: least, available } }
 
   total = available - room.borders
   weights = demands.map(demand => demand.weight)
-  words: List<Size> =
-    demands.map(demand => min(demand.need.words, demand.preferred else demand.need.full))
-  var widths = minimums
+  words = word_widths(demands, spans, preferences)
+  var widths = if words.sum() <= total { copy words } else { minimums }
+  spec start = widths
   grow(edit widths, words, weights, total)
   grow(edit widths, preferences, weights, total)
   if room.should_fill {
     grow(edit widths, List.filled(widths.size, total), weights, total)
   }
 
+  prove every span in spans { holds(widths, span) } by { still_holds(start, widths, span) }
   widths
 }
 
-fn at_least(floors: [Size], widths: [Size]) -> List<Size> {
-  require floors.size == widths.size
+proof fn still_holds(before: [Size], after: [Size], span: SpanDemand) {
+  require holds(before, span), after.size == before.size
+  require every at, width in before { after[at] >= width }
+  claim holds(after, span)
+}
 
-  List.filled_by(widths.size, at => max(floors[at], widths[at]))
+fn Demand.least(self) -> Size { max(@minimum, @need.least) }
+
+// Returns the widths with the smallest sum that meet every minimum.
+fn least_widths(demands: [Demand], spans: [SpanDemand]) -> List<Size> {
+  require spans.all(span => span.end <= demands.size)
+  claim meets_minimums(result, demands, spans)
+
+  holding_spans(demands.map(demand => demand.least()), spans)
+}
+
+// A span widens only the columns whose preference is left to their content. If it has none of
+// those, it wraps or is truncated.
+fn preferred_widths(demands: [Demand], spans: [SpanDemand]) -> List<Size> {
+  require spans.all(span => span.end <= demands.size)
+  claim meets_minimums(result, demands, spans)
+
+  var widths: List<Size> =
+    demands.map(demand => max(demand.least(), demand.preferred else demand.need.full))
+  limits: List<Size> =
+    demands.map(demand => if demand.preferred is none { Size.largest() } else { 0 })
+  spread_spans(edit widths, limits, demands, spans, need => need.full)
+  holding_spans(widths, spans)
+}
+
+// Returns the widths that keep words whole, as far as the preferences allow.
+fn word_widths(demands: [Demand], spans: [SpanDemand], preferences: [Size]) -> List<Size> {
+  require spans.all(span => span.end <= demands.size), preferences.size == demands.size
+  claim meets_minimums(result, demands, spans)
+
+  var widths: List<Size> = List.filled_by(
+    demands.size,
+    at => max(demands[at].least(), min(demands[at].need.words, preferences[at])),
+  )
+  spread_spans(edit widths, preferences, demands, spans, need => max(need.least, need.words))
+  holding_spans(widths, spans)
+}
+
+// Shares what each span lacks among its columns by their weights. Short spans go first, since a
+// long one has more columns to choose from and can use what they added.
+fn spread_spans(
+  edit widths: List<Size>,
+  limits: [Size],
+  demands: [Demand],
+  spans: [SpanDemand],
+  wanted: fn(Need) -> Size,
+) {
+  claim widths.size == old widths.size and every at, width in widths { width >= (old widths)[at] }
+
+  weights = demands.map(demand => demand.weight)
+  for span in spans.sorted_by(each => each.end - each.start) {
+    (start, end) = (span.start, span.end)
+    grow(edit widths[start..end], limits[start..end], weights[start..end], wanted(span.need))
+  }
+}
+
+// Widens columns by as little in all as holds every span's minimum. What a span lacks goes to its
+// last column, where it does the most for the spans that end later.
+fn holding_spans(floors: [Size], spans: [SpanDemand]) -> List<Size> {
+  require spans.all(span => span.end <= floors.size)
+  claim result.size == floors.size and every at, floor in floors { result[at] >= floor }
+  claim every span in spans { holds(result, span) }
+
+  var widths = List<Size>()
+  for at, floor in floors {
+    invariant widths.size == at and every done, width in widths { width >= floors[done] }
+    invariant every span in spans { span.end > at or holds(widths, span) }
+
+    widths.push(max(floor, lack_after(widths, spans)))
+  }
+
+  widths
+}
+
+// Returns how wide the next column has to be, for the spans that end with it.
+fn lack_after(widths: [Size], spans: [SpanDemand]) -> Size {
+  claim every span in spans {
+    span.end != widths.size + 1 or widths[span.start..].sum() + result >= span.need.least
+  }
+
+  claim result == 0 or any span in spans {
+    span.end == widths.size + 1 and widths[span.start..].sum() + result == span.need.least
+  }
+
+  var lack = 0
+  for span in spans {
+    if span.end == widths.size + 1 {
+      lack = max(lack, span.need.least - widths[span.start..].sum())
+    }
+  }
+
+  lack
 }
 
 // Widens columns toward their targets until all are there or the widths add up to the total.
 //
 // It gives out one unit at a time, as seats are given to parties by Sainte-Laguë's method. Unlike
 // rounding each share, that never narrows a column when the total grows.
-fn grow(edit widths: List<Size>, targets: [Size], weights: [Width], total: Int) {
+fn grow(edit widths: [Size], targets: [Size], weights: [Width], total: Int) {
   require targets.size == widths.size, weights.size == widths.size
-  claim widths.size == old widths.size
   claim every at, width in widths {
     (old widths)[at] <= width <= max((old widths)[at], targets[at])
   }

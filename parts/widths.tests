@@ -3,7 +3,7 @@ fn prose(words: Size, full: Size, weight: Width = 1) -> Demand {
 }
 
 fn widths_in(available: Int?, demands: [Demand], should_fill: Bool = false) -> List<Size> {
-  negotiate(demands, Room { available, borders: 0, should_fill })
+  negotiate(demands, [], Room { available, borders: 0, should_fill })
 }
 
 test "with room to spare, each column gets its preference" {
@@ -38,7 +38,7 @@ test "a refusal counts the borders" {
   available = each(Int.min_value(), 0, 11)
   room = Room { available, borders: 7, should_fill: false }
   demands = [Demand { ..prose(1, 9), minimum: 4 }, prose(1, 9)]
-  expect negotiate(demands, room) fails TooNarrow { needed: 12, available }
+  expect negotiate(demands, [], room) fails TooNarrow { needed: 12, available }
 }
 
 type Small = Int where 0 <= it <= 12
@@ -53,4 +53,31 @@ test "more room never makes a column narrower" (
   before = widths_in(demands.size + spare, demands, should_fill)
   after = widths_in(demands.size + spare + 1, demands, should_fill)
   for at, width in before { expect after[at] >= width }
+}
+
+fn spanned(available: Int?, demands: [Demand], spans: [SpanDemand]) -> List<Size> {
+  negotiate(demands, spans, Room { available, borders: 0, should_fill: false })
+}
+
+fn unbreakable(start: Size, end: Size, width: Size) -> SpanDemand {
+  SpanDemand { start, end, need: Need { least: width, words: width, full: width } }
+}
+
+test "a span's preference is shared by weight among the columns that have none of their own" {
+  span = SpanDemand { start: 0, end: 3, need: Need { least: 1, words: 4, full: 17 } }
+  fixed = Demand { ..prose(1, 1), preferred: 3 }
+  expect spanned(none, [prose(1, 1, 2), fixed, prose(1, 1)], [span]) == [9, 3, 5]
+  expect spanned(none, [fixed, fixed, fixed], [span]) == [3, 3, 3]
+}
+
+test "a span that its columns' preferences hold widens nothing" {
+  expect spanned(each(none, some(22)), [prose(3, 20), prose(2, 2)], [unbreakable(0, 2, 14)])
+    == [20, 2]
+}
+
+test "overlapping spans share the column that they have in common" {
+  demands = [prose(1, 1), prose(1, 1), prose(1, 1)]
+  spans = [unbreakable(1, 3, 10), unbreakable(0, 2, 10)]
+  expect spanned(11, demands, spans) == [1, 9, 1]
+  expect spanned(10, demands, spans) fails TooNarrow { needed: 11, available: 10 }
 }
