@@ -55,6 +55,13 @@ pub fn negotiate(demands: [Demand], spans: [SpanDemand], room: Room) -> List<Siz
     succeeds and meets_minimums(result, demands, spans)
   }
 
+  // A table that could have fitted is never refused.
+  claim if fails and room.available is some(available) {
+    every other: List<Size> {
+      if meets_minimums(other, demands, spans) { room.borders + other.sum() > available }
+    }
+  }
+
   claim if succeeds and room.available is some(available) {
     used = room.borders + result.sum()
     used <= available and (used == available or not room.should_fill)
@@ -93,6 +100,9 @@ fn Demand.least(self) -> Size { max(@minimum, @need.least) }
 fn least_widths(demands: [Demand], spans: [SpanDemand]) -> List<Size> {
   require spans.all(span => span.end <= demands.size)
   claim meets_minimums(result, demands, spans)
+  claim every other: List<Size> {
+    if meets_minimums(other, demands, spans) { result.sum() <= other.sum() }
+  }
 
   holding_spans(demands.map(demand => demand.least()), spans)
 }
@@ -148,16 +158,56 @@ fn holding_spans(floors: [Size], spans: [SpanDemand]) -> List<Size> {
   require spans.all(span => span.end <= floors.size)
   claim result.size == floors.size and every at, floor in floors { result[at] >= floor }
   claim every span in spans { holds(result, span) }
+  claim every other: List<Size> {
+    if covers(other, floors, spans) { result.sum() <= other.sum() }
+  }
 
   var widths = List<Size>()
   for at, floor in floors {
     invariant widths.size == at and every done, width in widths { width >= floors[done] }
     invariant every span in spans { span.end > at or holds(widths, span) }
+    invariant every other: List<Size> {
+      if covers(other, floors, spans) { never_ahead(widths, other) }
+    }
 
-    widths.push(max(floor, lack_after(widths, spans)))
+    lack = lack_after(widths, spans)
+    prove every other: List<Size> {
+      if covers(other, floors, spans) { never_ahead(widths + [max(floor, lack)], other) }
+    } by {
+      stays_behind(widths, lack, other, floors, spans)
+    }
+
+    widths.push(max(floor, lack))
   }
 
   widths
+}
+
+spec fn covers(widths: [Size], floors: [Size], spans: [SpanDemand]) -> Bool {
+  widths.size == floors.size
+    and (every at, floor in floors { widths[at] >= floor })
+    and (every span in spans { holds(widths, span) })
+}
+
+// Whether no boundary between columns is further right with these widths than with the other ones.
+spec fn never_ahead(widths: [Size], other: [Size]) -> Bool {
+  widths.size <= other.size
+    and every end in 0..=widths.size { widths[..end].sum() <= other[..end].sum() }
+}
+
+proof fn stays_behind(
+  widths: [Size],
+  lack: Size,
+  other: [Size],
+  floors: [Size],
+  spans: [SpanDemand],
+) {
+  require widths.size < floors.size, covers(other, floors, spans), never_ahead(widths, other)
+  require lack == 0 or any span in spans {
+    span.end == widths.size + 1 and widths[span.start..].sum() + lack == span.need.least
+  }
+
+  claim never_ahead(widths + [max(floors[widths.size], lack)], other)
 }
 
 // Returns how wide the next column has to be, for the spans that end with it.
