@@ -11,6 +11,7 @@ import unicode
 import ./parts/borders { Pen }
 import ./parts/cells { Typesetter }
 import ./parts/characters { Ruler }
+import ./parts/drawing
 import ./parts/grid { Grid }
 import ./parts/widths { Demand, Room }
 
@@ -36,11 +37,34 @@ pub type TooNarrow = widths.TooNarrow
 // The measure gave `character` a `width` that isn't a Width, or gave the space one other than 1.
 pub type BadMeasure = characters.BadMeasure
 
+// Why a span can't be drawn: it's empty, it reaches past_edge, or it would overlap another.
+pub type SpanProblem = grid.SpanProblem
+
+// The span that starts at these indexes into the rows and the columns can't be drawn.
+pub data BadSpan { row: Int, column: Int, problem: SpanProblem }
+
+BadSpan is Shown {
+  fn text(self) -> Text {
+    reason = match @problem {
+      :empty => "covers no cells"
+      :past_edge => "reaches past the table's edge"
+      :overlap => "overlaps another"
+    }
+
+    "the span at row {@row}, column {@column} {reason}"
+  }
+}
+
+// How far a cell reaches down and to the right, and its alignment if that isn't its column's. The
+// other places that it covers have no cells, so their columns' functions aren't called.
+pub data Span { rows: Int = 1, columns: Int = 1, align: Align? = none }
+
 // A column's widths are those of its text, without padding or borders.
 pub data Column<Row> {
   // The table has a header if any column has a title. A title wraps, whatever `overflow` says.
   title: Text = "",
   text: fn(Row) -> Text,
+  span: (fn(Row) -> Span)? = none,
   align: Align = :left,
   overflow: Overflow = :wrap,
   min_width: Width = 0,
@@ -78,38 +102,55 @@ pub data Table<Row> {
 pub fn display_width(text: Str) -> Int { unicode.display_width(text) }
 
 // Returns the table's lines, without line endings. A table with no cells has none.
-pub fn Table.render(self, rows: [Row]) -> List<Text> fails TooNarrow | BadMeasure {
+pub fn Table.render(self, rows: [Row]) -> List<Text> fails TooNarrow | BadSpan | BadMeasure {
   if @columns.is_empty() or (rows.is_empty() and not @has_header()) { return [] }
 
   typesetter = Typesetter(Ruler(@measure), @ellipsis)
-  var grid = Grid(@columns.size)
+  header_rows = if @has_header() { 1 } else { 0 }
+  var grid = Grid(header_rows + rows.size, @columns.size)
   if @has_header() { @add_header(edit grid, typesetter) }
-  @add_body(edit grid, rows, typesetter)
+  @add_body(edit grid, header_rows, rows, typesetter)
 
   pen = Pen(@border, @padding, typesetter.ruler)
   column_widths = @negotiate_widths(grid, pen)
-  grid.fit(column_widths, typesetter)
-  grid.draw(column_widths, pen)
+  grid.fit(column_widths, pen.gap(), typesetter)
+  drawing.draw(grid, column_widths, @rules(header_rows, rows), pen)
 }
 
 fn Table.has_header(self) -> Bool { @columns.any(column => not column.title.is_empty()) }
 
 fn Table.add_header(self, edit grid: Grid, typesetter: Typesetter) {
-  grid.start_row(false)
-  for column in @columns { grid.add(typesetter.cell(column.title, column.align, :wrap)) }
+  for at, column in @columns {
+    cell = typesetter.cell(column.title, column.align, :wrap)
+    grid.add(0, at, 1, 1, cell) catch _ { panic("the header's cells fit together") }
+  }
 }
 
-fn Table.add_body(self, edit grid: Grid, rows: [Row], typesetter: Typesetter) {
+fn Table.add_body(self, edit grid: Grid, header_rows: Size, rows: [Row], typesetter: Typesetter) {
   for index, row in rows {
-    grid.start_row(index == 0 or (@has_rule_above is some(is_ruled) and is_ruled(row)))
-    for column in @columns {
-      grid.add(typesetter.cell(column.text(row), column.align, column.overflow))
+    for at, column in @columns {
+      if grid.is_covered(header_rows + index, at) { continue }
+      span = if column.span is some(span_of) { span_of(row) } else { Span {} }
+      cell = typesetter.cell(column.text(row), span.align else column.align, column.overflow)
+      grid.add(header_rows + index, at, span.rows, span.columns, cell) catch problem {
+        fail BadSpan { row: index, column: at, problem }
+      }
     }
   }
 }
 
+// Says for each row of the grid whether it has a rule above it.
+fn Table.rules(self, header_rows: Size, rows: [Row]) -> List<Bool> {
+  var rules = List.filled(header_rows, true)
+  for index, row in rows {
+    rules.push(index == 0 or (@has_rule_above is some(is_ruled) and is_ruled(row)))
+  }
+
+  rules
+}
+
 fn Table.negotiate_widths(self, grid: Grid, pen: Pen) -> List<Size> {
-  needs = grid.needs()
+  needs = grid.column_needs()
   var demands = List<Demand>()
   for at, column in @columns {
     demands.push(Demand {
@@ -121,7 +162,7 @@ fn Table.negotiate_widths(self, grid: Grid, pen: Pen) -> List<Size> {
   }
 
   borders_width = pen.borders_width(@columns.size)
-  widths.negotiate(demands, [], Room {
+  widths.negotiate(demands, grid.span_demands(pen.gap()), Room {
     available: @max_width,
     borders: borders_width,
     should_fill: @should_fill,

@@ -1,112 +1,86 @@
-// Lays out a grid of cells, and draws it.
-import ./borders { Arms, Pen, add_spaces }
-import ./cells { Align, Cell, Typesetter }
-import ./widths { Demand, Need }
+// Keeps track of which cell covers each place in a table.
+import ./cells { Cell, Typesetter }
+import ./widths { Need, SpanDemand }
+
+// The places from row `top` and column `left` up to, but without, `bottom` and `right`.
+pub data Area { top: Size, bottom: Size, left: Size, right: Size }
+  where top < bottom and left < right
+
+pub data Placed { area: Area, cell: Cell }
+
+pub type SpanProblem = empty | past_edge | overlap
 
 pub type Grid {
-  column_count: Size,
-  cells: List<Cell> = [],           // These are in reading order.
-  has_rule_above: List<Bool> = [],  // This has an item for each row.
+  pub readonly row_count: Size,
+  pub readonly column_count: Size,
+  pub readonly cells: List<Placed>,  // These are in the reading order of their top left corners.
+  // For each place, row by row, this has the index of the cell that covers it.
+  owners: List<Size?>,
 }
 
-pub fn Grid.new(column_count: Size) -> Grid { Grid { column_count } }
+pub fn Grid.new(row_count: Size, column_count: Size) -> Grid {
+  Grid { row_count, column_count, cells: [], owners: List.filled(row_count * column_count, none) }
+}
 
-pub fn Grid.row_count(self) -> Size { @has_rule_above.size }
+pub fn Grid.is_covered(self, row: Size, column: Size) -> Bool {
+  @owners[row * @column_count + column] is not none
+}
 
-pub fn Grid.start_row(edit self, has_rule_above: Bool) { @has_rule_above.push(has_rule_above) }
+// Returns the index in `cells` of the one that covers a place.
+pub fn Grid.owner(self, row: Size, column: Size) -> Size {
+  @owners[row * @column_count + column] else panic("a finished grid has no gaps")
+}
 
-pub fn Grid.add(edit self, take cell: Cell) { @cells.push(cell) }
+// Puts a cell at a place that isn't covered. Cells have to be added in reading order.
+pub fn Grid.add(edit self, row: Size, column: Size, rows: Int, columns: Int, take cell: Cell) {
+  if rows < 1 or columns < 1 { fail SpanProblem.empty }
+  if rows > @row_count - row or columns > @column_count - column { fail SpanProblem.past_edge }
+  area = Area { top: row, bottom: row + rows, left: column, right: column + columns }
 
-// Returns what each column's cells need.
-pub fn Grid.needs(self) -> List<Need> {
+  // An earlier cell that's in the way of a lower row is in the way of the top one too.
+  for each in area.left..area.right {
+    if @is_covered(row, each) { fail SpanProblem.overlap }
+  }
+
+  for each in area.top..area.bottom {
+    start = each * @column_count
+    @owners[start + area.left..start + area.right].fill(@cells.size)
+  }
+
+  @cells.push(Placed { area, cell })
+}
+
+// Returns what each column needs for the cells that are in it alone.
+pub fn Grid.column_needs(self) -> List<Need> {
   var needs = List.filled(@column_count, Need {})
-  for at, cell in @cells {
-    needs[at % @column_count] = needs[at % @column_count].or(cell.need)
+  for Placed { area, cell } in @cells {
+    if area.right == area.left + 1 { needs[area.left] = needs[area.left].or(cell.need) }
   }
 
   needs
 }
 
-pub fn Grid.fit(edit self, widths: [Size], typesetter: Typesetter) {
-  for at, edit cell in @cells { typesetter.fit(edit cell, widths[at % widths.size]) }
-}
-
-// The cells have to have been fitted to the same widths.
-pub fn Grid.draw(self, widths: [Size], pen: Pen) -> List<Text> {
-  var lines = List<Text>()
-  for row in 0..@row_count() {
-    is_ruled = if row == 0 {
-      pen.border.has_frame
-    } else {
-      pen.border.has_rules and @has_rule_above[row]
-    }
-
-    if is_ruled { lines.push(draw_rule(widths, pen, row > 0, true)) }
-
-    cells = @cells[row * @column_count..(row + 1) * @column_count]
-    height = cells.map(cell => cell.lines.size).max() else 1
-    for index in 0..height { lines.push(draw_text(cells, index, widths, pen)) }
+// Returns what each range of columns needs for the cells that span it, which can use its gaps too.
+pub fn Grid.span_demands(self, gap: Size) -> List<SpanDemand> {
+  var needs = Map<(Size, Size), Need>()
+  for Placed { area, cell } in @cells {
+    if area.right == area.left + 1 { continue }
+    edit need = needs.get_or_insert((area.left, area.right), Need {})
+    need = need.or(cell.need.less(area.gaps_width(gap)))
   }
 
-  if pen.border.has_frame { lines.push(draw_rule(widths, pen, true, false)) }
-  lines
+  needs.map(((start, end), need) => SpanDemand { start, end, need })
 }
 
-fn draw_rule(widths: [Size], pen: Pen, up: Bool, down: Bool) -> Text {
-  var out = ""
-  for column, width in widths {
-    (before, after) = paddings(column, column + 1, widths.size, pen)
-    if column > 0 or pen.border.has_frame {
-      pen.add_boundary(edit out, Arms { up, down, left: column > 0, right: true })
-    }
-
-    pen.add_rule(edit out, before + width + after)
-  }
-
-  if pen.border.has_frame {
-    pen.add_boundary(edit out, Arms { up, down, left: true, right: false })
-  }
-
-  out
-}
-
-fn draw_text(cells: [Cell], index: Size, widths: [Size], pen: Pen) -> Text {
-  vertical = Arms { up: true, down: true, left: false, right: false }
-  var out = ""
-  for column, cell in cells {
-    (before, after) = paddings(column, column + 1, widths.size, pen)
-    if column > 0 or pen.border.has_frame { pen.add_boundary(edit out, vertical) }
-    add_spaces(edit out, before)
-    add_cell_line(edit out, cell, index, widths[column])
-    add_spaces(edit out, after)
-  }
-
-  if pen.border.has_frame { pen.add_boundary(edit out, vertical) }
-  out
-}
-
-// Returns the padding on each side of the columns from start to end. An open edge has none.
-fn paddings(start: Size, end: Size, column_count: Size, pen: Pen) -> (Size, Size) {
-  outer = if pen.border.has_frame { pen.padding } else { 0 }
-  (
-    if start == 0 { outer } else { pen.padding },
-    if end == column_count { outer } else { pen.padding },
-  )
-}
-
-fn add_cell_line(edit out: Text, cell: Cell, index: Size, width: Size) {
-  line = cell.lines.get(index) else return add_spaces(edit out, width)
-  spare: Size = width - line.width
-  before = spaces_before(cell.align, spare)
-  add_spaces(edit out, before)
-  out.add(line.text)
-  add_spaces(edit out, spare - before)
-}
-
-fn spaces_before(align: Align, spare: Size) -> Size {
-  match align {
-    :left => 0
-    :center => spare / 2
-    :right => spare
+pub fn Grid.fit(edit self, widths: [Size], gap: Size, typesetter: Typesetter) {
+  for edit placed in @cells {
+    typesetter.fit(edit placed.cell, placed.area.width(widths, gap))
   }
 }
+
+// Returns the width that a cell in this area has for its text.
+pub fn Area.width(self, widths: [Size], gap: Size) -> Size {
+  widths[@left..@right].sum() + @gaps_width(gap)
+}
+
+fn Area.gaps_width(self, gap: Size) -> Size { (@right - @left - 1) * gap }

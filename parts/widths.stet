@@ -12,6 +12,11 @@ pub fn Need.or(self, other: Need) -> Need {
   }
 }
 
+// Returns what's still needed once some width has been found elsewhere.
+pub fn Need.less(self, found: Size) -> Need {
+  Need { least: max(@least - found, 0), words: max(@words - found, 0), full: max(@full - found, 0) }
+}
+
 // What a column asks for: its user's settings, and the need of the cells that are in it alone.
 pub data Demand { minimum: Width, preferred: Width?, weight: Width, need: Need }
 

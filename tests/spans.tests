@@ -1,0 +1,102 @@
+import texttable { BadSpan, Column, Span, Table, TooNarrow }
+
+data Entry { text: Text, span: Span = Span {} }
+type Entries = List<Entry>
+
+// A covered place has no entry to return, so asking for one fails the test.
+fn entry_at(row: Entries, at: Size) -> Entry {
+  expect row[at] != covered()
+  row[at]
+}
+
+fn text_at(row: Entries, at: Size) -> Text { entry_at(row, at).text }
+fn span_at(row: Entries, at: Size) -> Span { entry_at(row, at).span }
+fn every_row(_row: Entries) -> Bool { true }
+
+fn one(text: Str) -> Entry { Entry { text } }
+fn covered() -> Entry { one("covered") }
+
+fn over(rows: Int, columns: Int, text: Str) -> Entry {
+  Entry { text, span: Span { rows, columns } }
+}
+
+fn ruled(column_count: Size) -> Table<Entries> {
+  Table {
+    columns: List.filled_by(column_count, at => Column {
+      text: text_at(_, at),
+      span: span_at(_, at),
+    }),
+    has_rule_above: every_row,
+  }
+}
+
+test "borders go around spans" {
+  rows: List<Entries> = [
+    [over(1, 2, "north"), covered(), over(2, 1, "e\nas\nt")],
+    [over(2, 1, "w"), one("x"), covered()],
+    [covered(), over(1, 2, "south"), covered()],
+  ]
+
+  expect ruled(3).render(rows) == [
+    "┌───────┬────┐",
+    "│ north │ e  │",
+    "├───┬───┤ as │",
+    "│ w │ x │ t  │",
+    "│   ├───┴────┤",
+    "│   │ south  │",
+    "└───┴────────┘",
+  ]
+}
+
+test "a block wraps across its columns, and its last row grows to hold it" {
+  rows: List<Entries> = [
+    [over(2, 2, "one two three four five six"), covered(), one("a")],
+    [covered(), covered(), one("b")],
+    [one("c"), one("d"), one("e")],
+  ]
+
+  expect Table { ..ruled(3), max_width: 15 }.render(rows) == [
+    "┌─────────┬───┐",
+    "│ one two │ a │",
+    "│ three   ├───┤",
+    "│ four    │ b │",
+    "│ five    │   │",
+    "│ six     │   │",
+    "├────┬────┼───┤",
+    "│ c  │ d  │ e │",
+    "└────┴────┴───┘",
+  ]
+}
+
+test "a span can have an alignment of its own" {
+  heading = Entry { text: "x", span: Span { columns: 2, align: :center } }
+  lines = ruled(2).render([[heading, covered()], [one("a"), one("b")]])
+  expect lines[1..4] == ["│   x   │", "├───┬───┤", "│ a │ b │"]
+}
+
+test "a span's minimum counts the gaps that it covers" {
+  rows: List<Entries> = [[over(1, 2, "日本"), covered()]]
+  sheet = Table { ..ruled(2), padding: 0, max_width: 3 }
+  expect sheet.render(rows) fails TooNarrow { needed: 4, available: 3 }
+  expect Table { ..sheet, max_width: 4 }.render(rows) == ["┌──┐", "│日│", "│本│", "└──┘"]
+}
+
+fn with_last(entry: Entry) -> List<Text> {
+  var sheet = ruled(2)
+  sheet.columns[0].title = "Rows are counted without the header"
+  sheet.render([[one("a"), one("b")], [one("c"), entry]])
+}
+
+test "a span that covers nothing, or leaves the table, is refused" {
+  few = each(0, Int.min_value())
+  many = each(2, Int.max_value())
+  expect with_last(over(few, 1, "")) fails BadSpan { row: 1, column: 1, problem: :empty }
+  expect with_last(over(1, few, "")) fails BadSpan { row: 1, column: 1, problem: :empty }
+  expect with_last(over(many, 1, "")) fails BadSpan { row: 1, column: 1, problem: :past_edge }
+  expect with_last(over(1, many, "")) fails BadSpan { row: 1, column: 1, problem: :past_edge }
+}
+
+test "a span that runs into another is refused" {
+  rows: List<Entries> = [[one("a"), over(2, 1, "b")], [over(1, 2, "c"), covered()]]
+  expect ruled(2).render(rows) fails BadSpan { row: 1, column: 0, problem: :overlap }
+}
