@@ -15,7 +15,8 @@ import ./parts/drawing
 import ./parts/grid { Grid }
 import ./parts/widths { Demand, Room }
 
-// left, right or center.
+// left, right, center or decimal. With decimal, each line that has a digit lines up on its decimal
+// mark and is never wrapped or truncated, and the other lines and the title are aligned right.
 pub type Align = cells.Align
 
 // What happens to a line that's wider than its cell: wrap or truncate.
@@ -66,6 +67,7 @@ pub data Column<Row> {
   text: fn(Row) -> Text,
   span: (fn(Row) -> Span)? = none,
   align: Align = :left,
+  decimal_mark: Char = '.',
   overflow: Overflow = :wrap,
   min_width: Width = 0,
 
@@ -110,6 +112,7 @@ pub fn Table.render(self, rows: [Row]) -> List<Text> fails TooNarrow | BadSpan |
   var grid = Grid(header_rows + rows.size, @columns.size)
   if @has_header() { @add_header(edit grid, typesetter) }
   @add_body(edit grid, header_rows, rows, typesetter)
+  grid.align_decimals(@columns.map(column => column.decimal_mark), typesetter.ruler)
 
   pen = Pen(@border, @padding, typesetter.ruler)
   column_widths = @negotiate_widths(grid, pen)
@@ -121,7 +124,8 @@ fn Table.has_header(self) -> Bool { @columns.any(column => not column.title.is_e
 
 fn Table.add_header(self, edit grid: Grid, typesetter: Typesetter) {
   for at, column in @columns {
-    cell = typesetter.cell(column.title, column.align, :wrap)
+    align = if column.align is :decimal { Align.right } else { column.align }
+    cell = typesetter.cell(column.title, align, :wrap)
     grid.add(0, at, 1, 1, cell) catch _ { panic("the header's cells fit together") }
   }
 }

@@ -4,7 +4,7 @@ import ./cleaning { clean_lines }
 import ./fitting { Line }
 import ./widths { Need }
 
-pub type Align = left | right | center
+pub type Align = left | right | center | decimal
 pub type Overflow = wrap | truncate
 
 // What a truncated line ends with.
@@ -63,4 +63,12 @@ pub fn Typesetter.fit(self, edit cell: Cell, width: Size) {
   }
 
   cell.lines = fitted
+}
+
+// Adds spaces after one of a cell's lines, and has the cell ask for room to show it whole.
+pub fn Cell.pad_number(edit self, index: Size, spaces: Size) {
+  edit line = @lines[index]
+  line.text.add(" ".repeat(spaces))
+  line.width += spaces
+  @need = @need.or(Need { least: line.width, words: line.width, full: line.width })
 }

@@ -116,6 +116,6 @@ fn spaces_before(align: Align, spare: Size) -> Size {
   match align {
     :left => 0
     :center => spare / 2
-    :right => spare
+    :right | :decimal => spare  // Numbers have already been padded to line up from the right.
   }
 }

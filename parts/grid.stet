@@ -1,5 +1,7 @@
 // Keeps track of which cell covers each place in a table.
 import ./cells { Cell, Typesetter }
+import ./characters { Ruler }
+import ./decimals
 import ./widths { Need, SpanDemand }
 
 // The places from row `top` and column `left` up to, but without, `bottom` and `right`.
@@ -48,6 +50,29 @@ pub fn Grid.add(edit self, row: Size, column: Size, rows: Int, columns: Int, tak
   }
 
   @cells.push(Placed { area, cell })
+}
+
+// A line with a number in it, and its width from the decimal mark on.
+data Number { cell: Size, line: Size, tail: Size }
+
+// Pads numbers so that their marks line up when they're aligned right. A number lines up with
+// those that cover the same columns. `marks` has each column's decimal mark.
+pub fn Grid.align_decimals(edit self, marks: [Char], ruler: Ruler) {
+  var groups = Map<(Size, Size), List<Number>>()
+  for index, Placed { area, cell } in @cells {
+    if cell.align is not :decimal { continue }
+    for at, line in cell.lines {
+      tail = decimals.tail_width(line.text, marks[area.left], ruler) else continue
+      groups.get_or_insert((area.left, area.right), []).push(Number { cell: index, line: at, tail })
+    }
+  }
+
+  for _, numbers in groups {
+    longest = numbers.map(number => number.tail).max() else continue
+    for number in numbers {
+      @cells[number.cell].cell.pad_number(number.line, longest - number.tail)
+    }
+  }
 }
 
 // Returns what each column needs for the cells that are in it alone.

@@ -1,0 +1,78 @@
+import texttable { Column, Span, Table, TooNarrow }
+import ./helpers { Texts, titled }
+
+fn amounts(title: Str = "") -> Table<Texts> {
+  var sheet = Table { ..titled([title]), border: :blank }
+  sheet.columns[0].align = :decimal
+  sheet
+}
+
+fn rows_of(cells: [Str]) -> List<Texts> { cells.map(cell => [cell]) }
+
+test "marks line up, and a whole number ends where its mark would be" {
+  cells = [
+    "1,200.5", "-3.125", "42", ".5", "(1,200)", "(7.25)", "5%", "12 m2", "1 200 kr", "n/a", "",
+  ]
+  expect amounts("FY 2026.1").render(rows_of(cells)) == [
+    " FY 2026.1",
+    " 1,200.5  ",
+    "    -3.125",
+    "    42    ",
+    "      .5  ",
+    "(1,200)   ",
+    "    (7.25)",
+    "     5%   ",
+    "    12 m2 ",
+    " 1 200 kr ",
+    "       n/a",
+    "          ",
+  ]
+}
+
+test "a dot in the words around a number isn't its mark" {
+  expect amounts().render(rows_of(["Rs.120", "ca. 3.5", "4 Fr.", "Q1: 2.25"])) == [
+    "Rs.120    ",
+    " ca. 3.5  ",
+    "     4 Fr.",
+    " Q1: 2.25 ",
+  ]
+}
+
+test "the mark can be a comma, and each line of a cell lines up" {
+  var sheet = amounts()
+  sheet.columns[0].decimal_mark = ','
+  expect sheet.render(rows_of(["1.200,5\n3,25", "1.000"])) == ["1.200,5 ", "    3,25", "1.000   "]
+}
+
+test "marks line up by display width, and digits needn't be ASCII" {
+  expect amounts().render(rows_of(["1.5円", "１２.25", "٣"]))
+    == ["   1.5円", "１２.25 ", "   ٣    "]
+}
+
+test "a number is never cut, though text beside it is" {
+  var sheet = Table { ..amounts(), max_width: 7 }
+  sheet.columns[0].overflow = each(:wrap, :truncate)
+  sheet.columns[0].preferred_width = 1
+  rows = rows_of(["1 200", "0.25", "not yet audited"])
+  expect sheet.render(rows) fails TooNarrow { needed: 8, available: 7 }
+
+  lines = Table { ..sheet, max_width: 8 }.render(rows)
+  expect lines[..2] == ["1 200   ", "    0.25"]
+  expect lines[2..]
+    == if sheet.columns[0].overflow is :wrap { [" not yet", " audited"] } else { ["not yet…"] }
+}
+
+fn alone_spans(row: Texts) -> Span {
+  Span { columns: if row.size == 1 { 2 } else { 1 } }
+}
+
+test "numbers that span the same columns line up with each other" {
+  var sheet = Table { ..titled(["", ""]), border: :ascii, padding: 0 }
+  sheet.columns[0].align = :decimal
+  sheet.columns[0].span = alone_spans
+  expect sheet.render([["1.5", "abcd"], ["10.125"], ["2.5"]])[1..4] == [
+    "|1.5|abcd|",
+    "|  10.125|",
+    "|   2.5  |",
+  ]
+}
