@@ -62,8 +62,12 @@ pub data Span { rows: Int = 1, columns: Int = 1, align: Align? = none }
 
 // A column's widths are those of its text, without padding or borders.
 pub data Column<Row> {
-  // The table has a header if any column has a title. A title wraps, whatever `overflow` says.
+  // The table has a header if any column has a title or a group. A title wraps, whatever `overflow`
+  // says.
   title: Text = "",
+
+  // A heading above the title, which spans the neighboring columns that have the same group.
+  group: Text = "",
   text: fn(Row) -> Text,
   span: (fn(Row) -> Span)? = none,
   align: Align = :left,
@@ -105,12 +109,12 @@ pub fn display_width(text: Str) -> Int { unicode.display_width(text) }
 
 // Returns the table's lines, without line endings. A table with no cells has none.
 pub fn Table.render(self, rows: [Row]) -> List<Text> fails TooNarrow | BadSpan | BadMeasure {
-  if @columns.is_empty() or (rows.is_empty() and not @has_header()) { return [] }
+  header_rows = @header_rows()
+  if @columns.is_empty() or header_rows + rows.size == 0 { return [] }
 
   typesetter = Typesetter(Ruler(@measure), @ellipsis)
-  header_rows = if @has_header() { 1 } else { 0 }
   var grid = Grid(header_rows + rows.size, @columns.size)
-  if @has_header() { @add_header(edit grid, typesetter) }
+  if header_rows > 0 { @add_header(edit grid, header_rows, typesetter) }
   @add_body(edit grid, header_rows, rows, typesetter)
   grid.align_decimals(@columns.map(column => column.decimal_mark), typesetter.ruler)
 
@@ -120,14 +124,37 @@ pub fn Table.render(self, rows: [Row]) -> List<Text> fails TooNarrow | BadSpan |
   drawing.draw(grid, column_widths, @rules(header_rows, rows), pen)
 }
 
-fn Table.has_header(self) -> Bool { @columns.any(column => not column.title.is_empty()) }
+fn Table.header_rows(self) -> Size {
+  if @columns.any(column => not column.group.is_empty()) { return 2 }
+  if @columns.any(column => not column.title.is_empty()) { 1 } else { 0 }
+}
 
-fn Table.add_header(self, edit grid: Grid, typesetter: Typesetter) {
-  for at, column in @columns {
-    align = if column.align is :decimal { Align.right } else { column.align }
-    cell = typesetter.cell(column.title, align, :wrap)
-    grid.add(0, at, 1, 1, cell) catch _ { panic("the header's cells fit together") }
+// A title goes below its column's group, or takes the header's whole height if there's none.
+fn Table.add_header(self, edit grid: Grid, header_rows: Size, typesetter: Typesetter) {
+  for row in 0..header_rows {
+    for at, column in @columns {
+      if grid.is_covered(row, at) { continue }
+      (text, span) = if row == 0 and not column.group.is_empty() {
+        (column.group, Span { columns: @group_size(at), align: :center })
+      } else {
+        (column.title, Span { rows: header_rows - row, align: title_align(column.align) })
+      }
+
+      cell = typesetter.cell(text, span.align else column.align, :wrap)
+      grid.add(row, at, span.rows, span.columns, cell) catch _ { panic("headings fit together") }
+    }
   }
+}
+
+// Returns how many columns in a row, from this one on, are in its group.
+fn Table.group_size(self, start: Size) -> Size {
+  rest = @columns[start..]
+  rest.find_where(column => column.group != rest[0].group) else rest.size
+}
+
+// A title such as "2026" isn't one of its column's numbers.
+fn title_align(align: Align) -> Align? {
+  if align is :decimal { :right } else { none }
 }
 
 fn Table.add_body(self, edit grid: Grid, header_rows: Size, rows: [Row], typesetter: Typesetter) {

@@ -100,3 +100,21 @@ test "a span that runs into another is refused" {
   rows: List<Entries> = [[one("a"), over(2, 1, "b")], [over(1, 2, "c"), covered()]]
   expect ruled(2).render(rows) fails BadSpan { row: 1, column: 0, problem: :overlap }
 }
+
+test "neighboring columns in one group share a heading" {
+  var sheet = ruled(5)
+  for at, group in ["", "Old", "Old", "New", "Old"] {
+    sheet.columns[at].title = "{at}"
+    sheet.columns[at].group = group
+  }
+
+  expect sheet.render([[one("a"), one("b"), one("c"), one("d"), one("e")]]) == [
+    "┌───┬───────┬─────┬─────┐",
+    "│ 0 │  Old  │ New │ Old │",
+    "│   ├───┬───┼─────┼─────┤",
+    "│   │ 1 │ 2 │ 3   │ 4   │",
+    "├───┼───┼───┼─────┼─────┤",
+    "│ a │ b │ c │ d   │ e   │",
+    "└───┴───┴───┴─────┴─────┘",
+  ]
+}
