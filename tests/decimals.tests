@@ -76,3 +76,23 @@ test "numbers that span the same columns line up with each other" {
     "|   2.5  |",
   ]
 }
+
+fn wide_junction(character: Str) -> Int {
+  if character == "┤" { 3 } else { 1 }
+}
+
+fn two_down(_row: Texts) -> Span { Span { rows: 2 } }
+fn every_row(_row: Texts) -> Bool { true }
+
+test "marks line up beside a junction that's wider than the upright stroke" {
+  var sheet = Table {
+    ..titled(["", ""]),
+    padding: 0,
+    measure: wide_junction,
+    has_rule_above: every_row,
+  }
+
+  sheet.columns[1].align = :decimal
+  sheet.columns[1].span = two_down
+  expect sheet.render([["a", "1.25\n10.5"], ["b"]])[1..3] == ["│  a│   1.25│  ", "├───┤10.5 │  "]
+}

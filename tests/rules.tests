@@ -54,14 +54,17 @@ test "lines are equally wide for any text at all" (
   }
 }
 
-// What lies between one upright stroke, which starts at `x`, and the next.
+const strokes = "│┌┬┐├┼┤└┴┘"
+
+// What lies from one upright stroke, at `x`, to the next. The strokes may differ in width, so the
+// text has spaces in place of its own.
 data Stretch { x: Int, text: Text }
 
 fn stretches(line: Str, measure: Measure) -> List<Stretch> {
   var found = List<Stretch>(), x = 0
   for character in unicode.graphemes(line) {
-    if "│┌┬┐├┼┤└┴┘".contains(character) {
-      found.push(Stretch { x, text: "" })
+    if strokes.contains(character) {
+      found.push(Stretch { x, text: " ".repeat(measure.width(character)) })
     } else {
       found[found.size - 1].text.add(character)
     }
@@ -72,7 +75,7 @@ fn stretches(line: Str, measure: Measure) -> List<Stretch> {
   found
 }
 
-// A cell as it was drawn, with its padding.
+// A cell as it was drawn, with its padding and the boundary to its left.
 data Seen { entry: Entry, column: Size, lines: List<Text> }
 
 // Finds each cell's lines, and expects a stroke on both sides of every one, just where the header
@@ -88,7 +91,7 @@ fn read_back(sample: Sample, spare: Int) -> List<Seen> {
     if ["┤", "┘"].any(end => line.trim_end().ends_with(end)) { rules.push(at) }
   }
 
-  expect rules.size == sample.drafts.size + 1
+  expect rules.size == sample.row_count + 1
   var seen = List<Seen>()
   for top, row in sample.rows() {
     for column, place in row {
@@ -137,9 +140,10 @@ test "boundaries line up, and only whitespace is lost without an ellipsis" (
 }
 
 test "a column is at least as wide as its minimum" (sample: Sample, spare: Few) {
+  boundary = strokes.chars.map(c => sample.measure.width("{c}")).max() else 0
   for Seen { entry, column, lines } in read_back(sample, spare) {
     minimum = sample.settings[column..column + entry.span.columns].sum(setting => setting.minimum)
-    expect sample.measure.width(lines[0]) >= minimum + 2 * sample.padding
+    expect sample.measure.width(lines[0]) >= minimum + 2 * sample.padding + boundary
   }
 }
 

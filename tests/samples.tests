@@ -51,6 +51,7 @@ pub fn Measure.width(self, line: Str) -> Int {
 
 pub type Few = Int where 0 <= it <= 3
 pub type Several = Int where 0 <= it <= 12
+pub type RowCount = Int where 0 <= it <= 5
 pub type Reach = Int where 1 <= it <= 3
 
 pub data Setting {
@@ -61,16 +62,19 @@ pub data Setting {
   weight: Few,
 }
 
-pub data Draft { pieces: List<Piece>, reach: (Reach, Reach)? } where pieces.size <= 12
+// These hold arrays and how much of each to use, since generated lists are mostly too short to
+// crowd a table.
+pub data Draft { pieces: [Piece; 12], piece_count: Several, reach: (Reach, Reach)? }
 
 pub data Sample {
   settings: [Setting; 3],
-  drafts: List<[Draft; 3]>,
+  drafts: [[Draft; 3]; 5],
+  row_count: RowCount,
   measure: Measure,
   padding: Few,
   ellipsis: Ellipsis,
   should_fill: Bool,
-} where drafts.size <= 5
+}
 
 pub data Entry { pieces: List<Piece>, span: Span }
 
@@ -88,7 +92,7 @@ fn every_row(_row: Entries) -> Bool { true }
 // Cuts the drafts' spans down to the room that there is for them.
 pub fn Sample.rows(self) -> List<Entries> {
   var rows = List<Entries>(), covered = Set<(Int, Int)>()
-  for top, drafts in @drafts {
+  for top, drafts in @drafts[..@row_count] {
     var row = Entries()
     for left, draft in drafts {
       if covered.has((top, left)) {
@@ -97,7 +101,7 @@ pub fn Sample.rows(self) -> List<Entries> {
       }
 
       (down, across) = draft.reach else (1, 1)
-      bottom = min(top + down, @drafts.size)
+      bottom = min(top + down, @row_count)
       var right = left + 1
       while right < min(left + across, 3) and not covered.has((top, right)) { right += 1 }
       for y in top..bottom {
@@ -105,7 +109,7 @@ pub fn Sample.rows(self) -> List<Entries> {
       }
 
       row.push(Entry {
-        pieces: draft.pieces,
+        pieces: draft.pieces[..draft.piece_count],
         span: Span { rows: bottom - top, columns: right - left },
       })
     }
