@@ -1,0 +1,61 @@
+// Renders large tables of several shapes, checks that their lines are equally wide, and times them.
+// Its argument is the number of rows in the longest.
+import texttable { Column, Span, Table }
+
+fn number(row: Int) -> Text { "{row}" }
+fn amount(row: Int) -> Text { "{(row * 7919 % 1_000_003).with_commas()}.{row % 100}" }
+fn repeated(row: Int, text: Str, times: Int) -> Text { text.repeat(times + row % 3) }
+fn down(_row: Int, rows: Int) -> Span { Span { rows } }
+
+fn staggered(row: Int, column: Int, count: Int) -> Span {
+  Span { columns: min(1 + row, count - column) }
+}
+
+fn time(name: Str, sheet: Table<Int>, row_count: Size) {
+  rows = List.filled_by(row_count, at => Int(at))
+  start = Clock.monotonic()
+  lines = sheet.render(rows)
+  took = Clock.monotonic() - start
+  width = texttable.display_width(lines[0])
+  if lines.any(line => texttable.display_width(line) != width) { panic("{name} is ragged") }
+  Console.print("{name}: {lines.size} lines of width {width} in {took}")
+}
+
+fn main() {
+  size = (Env.args().first() else "1000000").to_int() else panic("the size has to be a number")
+  ledger = Table<Int> {
+    columns: [
+      Column { title: "No.", text: number, align: :right },
+      Column { title: "Note", text: repeated(_, "paid by card ", 2) },
+      Column { title: "Payee", text: repeated(_, "東京 Cafe\u{301} ", 1), overflow: :truncate },
+      Column { title: "Amount", text: amount, align: :decimal },
+    ],
+    max_width: 80,
+  }
+
+  time("many rows", ledger, size)
+
+  var tall = copy ledger
+  tall.columns[0].span = down(_, size / 10)
+  time("one tall span", tall, size / 10)
+
+  for text in ["word ", "x", "e\u{301}", "🇳", "日", " \u{301}", "1.", "\n"] {
+    time(
+      "one long cell",
+      Table<Int> { columns: [Column { text: repeated(_, text, size) }], max_width: 40 },
+      1,
+    )
+  }
+
+  count = size / 100
+  var wide = Table<Int> { columns: [], max_width: 12 * count, should_fill: true }
+  for at in 0..count {
+    wide.columns.push(Column {
+      text: repeated(_, "some words ", 2),
+      span: staggered(_, at, count),
+      weight: at % 4,
+    })
+  }
+
+  time("many columns and spans", wide, 20)
+}
