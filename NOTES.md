@@ -13,3 +13,17 @@
 5. The table is never wider than I allowed, and no column is narrower than its minimum.
 6. If the minimums can't fit, I'm refused and told the width needed. That width works, and no smaller one does.
 7. The decimal marks of a column line up, and no number there is cut.
+
+## Other rules
+- Whitespace at the end of a cell's line is dropped, except for no-break spaces, and a line break at the very end of a cell adds no line.
+- Lines break at whitespace other than no-break spaces, after a zero-width space, and between Chinese or Japanese letters. A word that's wider than its cell is cut between characters, with no hyphen.
+- Indentation stays on a wrapped line's first part, if the first word fits after it.
+- An accent with no letter, or a sign such as U+0600 with nothing after it, is shown on a no-break space, so that it can't join the padding or a border.
+- Direction overrides, embeddings and isolates are shown as U+FFFD. Right-to-left text isn't reordered.
+- Titles and groups wrap and are never truncated. A group is centered, and a decimal column's title is aligned right.
+- Text starts at the top of its cell. Centering puts an odd space on the right.
+- A spanning cell takes its overflow and decimal mark from its first column. Its numbers line up with those that span the same columns.
+- If all of a span's columns have a `preferred_width`, or there's too little room for whole words, what it lacks of its minimum goes to its last column.
+- Where a wide horizontal stroke can't fill a rule exactly, hyphens make up the rest.
+- A measure has to give usable widths for the style's glyphs and the ellipsis, even those that a table doesn't draw.
+- A table with no columns, or with neither rows nor a header, has no lines and is never refused.
