@@ -95,6 +95,6 @@ These are proved, given each character's width and what each cell needs:
 - The negotiated widths meet every column's and span's minimum. With the borders, they add up to no more than `max_width`, and to exactly that with `should_fill`.
 - A table is refused as too narrow just when no widths could meet those minimums, and the width that it reports is the least at which some do.
 - Wrapping puts each character, in order, on exactly one line, except for spaces that it drops, and every such line fits its width.
-- A truncated line fits its width and ends with the ellipsis.
+- What truncation keeps leaves room for the ellipsis, and the line ends with that.
 
-The rest is only tested: splitting text into characters with their accents, measuring them, working out what cells and borders need, copying the wrapped characters into lines, weights and preferences, decimal alignment, placing spans, and drawing. So that **the finished lines are equally wide and their boundaries line up** is tested and not proved. Those tests generate tables of awkward text under four measures, and read the output back.
+The rest is only tested: splitting text into characters with their accents, measuring them, working out what cells and borders need, copying the kept characters into lines, weights and preferences, decimal alignment, placing spans, and drawing. So that **the finished lines are equally wide and their boundaries line up** is tested and not proved. Those tests generate tables of awkward text under four measures, and read the output back.

@@ -55,9 +55,10 @@ pub fn Typesetter.fit(self, edit cell: Cell, width: Size) {
     if line.width <= width {
       fitted.push(line)
     } else {
+      characters = @ruler.characters(line.text)
       match cell.overflow {
-        :wrap => fitted.append(fitting.wrap(line.text, width, @ruler))
-        :truncate => fitted.push(fitting.truncate(line.text, width, @ellipsis, @ruler))
+        :wrap => fitted.append(fitting.wrap(line.text, characters, width))
+        :truncate => fitted.push(fitting.truncate(line.text, characters, width, @ellipsis))
       }
     }
   }

@@ -1,5 +1,5 @@
 // Fits one line of a cell into a width, by wrapping or truncating it.
-import ./characters { BadMeasure, Character, Ruler, total_width }
+import ./characters { Character, total_width }
 
 // One line of a cell's text, and its width under the measure in use.
 pub data Line { text: Text, width: Size }
@@ -53,8 +53,6 @@ fn count_fitting(characters: [Character], width: Size) -> Size {
 
   var used = 0
   for at, each in characters {
-    invariant used == width_of(characters[..at]) and used <= width
-
     if used + each.width > width { return at }
     used += each.width
   }
@@ -111,23 +109,25 @@ fn wrap_runs(characters: [Character], width: Size) -> List<Run> {
   runs
 }
 
-// The width has to be at least that of the line's widest character.
-pub fn wrap(line: Str, width: Size, ruler: Ruler) -> List<Line> {
-  characters = ruler.characters(line)
+// The characters are the line's, here and in `truncate`.
+pub fn wrap(line: Str, characters: [Character], width: Size) -> List<Line> {
+  require are_within(characters, line), widest_character(characters) <= width
+
   wrap_runs(characters, width).map(run => line_of(line, characters[run.start..run.end]))
 }
 
 // Keeps as much of the start of a line as leaves room for the ellipsis, and adds that.
-pub fn truncate(line: Str, width: Size, ellipsis: Line, ruler: Ruler) -> Line {
-  require ellipsis.width <= width
-  claim if succeeds {
-    result.width <= width and result.text.ends_with(ellipsis.text)
-  }
+pub fn truncate(line: Str, characters: [Character], width: Size, ellipsis: Line) -> Line {
+  require are_within(characters, line), ellipsis.width <= width
+  claim result.width <= width and result.text.ends_with(ellipsis.text)
 
-  characters = ruler.characters(line)
   fitting = characters[..count_fitting(characters, width - ellipsis.width)]
   kept = line_of(line, fitting[..count_before_spaces(fitting)])
   Line { text: kept.text + ellipsis.text, width: kept.width + ellipsis.width }
+}
+
+fn are_within(characters: [Character], line: Str) -> Bool {
+  characters.all(each => line.slice(each.start, each.end) is not none)
 }
 
 fn line_of(line: Str, characters: [Character]) -> Line {

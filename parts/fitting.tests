@@ -1,11 +1,14 @@
 import unicode
+import ./characters { Ruler }
+
+fn split(line: Str) -> List<Character> { Ruler(unicode.display_width).characters(line) }
 
 fn wrapped(line: Str, width: Size) -> List<Text> {
-  wrap(line, width, Ruler(unicode.display_width)).map(each => each.text)
+  wrap(line, split(line), width).map(each => each.text)
 }
 
 fn truncated(line: Str, width: Size) -> Text {
-  truncate(line, width, Line { text: "…", width: 1 }, Ruler(unicode.display_width)).text
+  truncate(line, split(line), width, Line { text: "…", width: 1 }).text
 }
 
 test "lines break between words where they can" {
@@ -41,8 +44,7 @@ test "truncation drops a wide character whole, and spaces before the ellipsis" {
 }
 
 test "the widest word includes the indentation before it" {
-  ruler = Ruler(unicode.display_width)
-  expect widest_word(ruler.characters("a   bcd e")) == 3
-  expect widest_word(ruler.characters("   ab cde")) == 5
-  expect widest_word(ruler.characters("日本語。")) == 4
+  expect widest_word(split("a   bcd e")) == 3
+  expect widest_word(split("   ab cde")) == 5
+  expect widest_word(split("日本語。")) == 4
 }

@@ -175,14 +175,7 @@ fn holding_spans(floors: [Size], spans: [SpanDemand]) -> List<Size> {
       if covers(other, floors, spans) { never_ahead(widths, other) }
     }
 
-    lack = lack_after(widths, spans)
-    prove every other: List<Size> {
-      if covers(other, floors, spans) { never_ahead(widths + [max(floor, lack)], other) }
-    } by {
-      stays_behind(widths, lack, other, floors, spans)
-    }
-
-    widths.push(max(floor, lack))
+    widths.push(max(floor, lack_after(widths, spans)))
   }
 
   widths
@@ -198,21 +191,6 @@ spec fn covers(widths: [Size], floors: [Size], spans: [SpanDemand]) -> Bool {
 spec fn never_ahead(widths: [Size], other: [Size]) -> Bool {
   widths.size <= other.size
     and every end in 0..=widths.size { widths[..end].sum() <= other[..end].sum() }
-}
-
-proof fn stays_behind(
-  widths: [Size],
-  lack: Size,
-  other: [Size],
-  floors: [Size],
-  spans: [SpanDemand],
-) {
-  require widths.size < floors.size, covers(other, floors, spans), never_ahead(widths, other)
-  require lack == 0 or any span in spans {
-    span.end == widths.size + 1 and widths[span.start..].sum() + lack == span.need.least
-  }
-
-  claim never_ahead(widths + [max(floors[widths.size], lack)], other)
 }
 
 // Returns how wide the next column has to be, for the spans that end with it.

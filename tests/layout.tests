@@ -117,3 +117,8 @@ test "a negative width is refused" {
   sheet = Table { ..titled([""]), measure: like_wcwidth }
   expect sheet.render([["a\u{378}"]]) fails BadMeasure { character: "\u{378}", width: -1 }
 }
+
+test "a character too wide for the table is refused before it can be wrapped" {
+  sheet = Table { ..titled([""]), border: :blank, max_width: 1 }
+  expect sheet.render([["a😀"]]) fails TooNarrow { needed: 2, available: 1 }
+}
