@@ -82,6 +82,25 @@ test "columns wrap or truncate to fit, but a title is never truncated" {
   ]
 }
 
+test "a line that exactly fits is kept whole, though the next is too long" {
+  var sheet = Table { ..titled([""]), border: :blank, max_width: 4 }
+  expect sheet.render([["a  b\nabcde"]]) == ["a  b", "abcd", "e   "]
+  sheet.columns[0].overflow = :truncate
+  expect sheet.render([["a  b\nabcde"]]) == ["a  b", "abc…"]
+}
+
+test "a column gets its preferred width, whether its text is longer or shorter" {
+  var sheet = Table {
+    ..titled(["", ""]),
+    border: :ascii,
+    max_width: each(none, some(15), some(80)),
+  }
+
+  sheet.columns[0].preferred_width = 3
+  sheet.columns[1].preferred_width = 5
+  expect sheet.render([["one two", "a"]])[1..3] == ["| one | a     |", "| two |       |"]
+}
+
 test "a table fills its width only when asked" {
   var sheet = Table { ..titled(["", ""]), max_width: 17 }
   sheet.columns[1].weight = 3
@@ -96,6 +115,14 @@ test "the width needed allows for minimums, wide characters and the ellipsis" {
   rows: List<Texts> = [["a", "日", "abcd"]]
   expect sheet.render(rows) fails TooNarrow { needed: 19, available: 18 }
   expect Table { ..sheet, max_width: 19 }.render(rows)[1] == "│ a    │ 日 │ ... │"
+}
+
+test "text that's narrower than the ellipsis needs no room for it" {
+  var sheet = Table { ..titled([""]), border: :blank, max_width: -1, ellipsis: :dots }
+  sheet.columns[0].overflow = :truncate
+  text = each("", "a", "ab")
+  expect sheet.render([[text]]) fails TooNarrow { needed: text.size, available: -1 }
+  expect Table { ..sheet, max_width: text.size }.render([[text]]) == [text]
 }
 
 // Terminals set up for East Asian text draw these 2 wide.

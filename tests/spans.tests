@@ -81,6 +81,13 @@ test "a span's minimum counts the gaps that it covers" {
   expect Table { ..sheet, max_width: 4 }.render(rows) == ["┌──┐", "│日│", "│本│", "└──┘"]
 }
 
+test "a span of three columns can use both of the gaps between them" {
+  rows: List<Entries> = [[over(1, 3, "日本"), covered(), covered()]]
+  sheet = Table { ..ruled(3), padding: 0, max_width: 3 }
+  expect sheet.render(rows) fails TooNarrow { needed: 4, available: 3 }
+  expect Table { ..sheet, max_width: 4 }.render(rows) == ["┌──┐", "│日│", "│本│", "└──┘"]
+}
+
 fn with_last(entry: Entry) -> List<Text> {
   var sheet = ruled(2)
   sheet.columns[0].title = "Rows are counted without the header"
