@@ -2,23 +2,12 @@
 import texttable { Border, Table, TooNarrow }
 import unicode
 import ./helpers { titled }
-import ./samples { Entry, Few, Measure, Piece, Sample, Several, text_of }
+import ./reading { Seen, read_back }
+import ./samples { Few, Piece, Sample, Several, text_of }
 
-fn needed_width(sample: Sample, border: Border) -> Int {
-  _ = sample.sheet(border, -1).render(sample.rows()) catch TooNarrow(refusal) {
-    return refusal.needed
-  }
-
-  panic("a negative width was accepted")
-}
-
-test "lines are equally wide, and within the width allowed" (
-  sample: Sample,
-  border: Border,
-  spare: u8?,
-) {
-  max_width = spare.map(more => needed_width(sample, border) + more)
-  lines = sample.sheet(border, max_width).render(sample.rows())
+test "lines are equally wide, and within the width allowed" (sample: Sample, spare: u8?) {
+  max_width = spare.map(more => sample.needed_width() + more)
+  lines = sample.render(max_width)
   width = sample.measure.width(lines[0])
   for line in lines { expect sample.measure.width(line) == width }
   if max_width is some(limit) {
@@ -27,14 +16,11 @@ test "lines are equally wide, and within the width allowed" (
   }
 }
 
-test "the width needed works, and one less is refused" (sample: Sample, border: Border) {
-  needed = needed_width(sample, border)
-  lines = sample.sheet(border, needed).render(sample.rows())
+test "the width needed works, and one less is refused" (sample: Sample) {
+  needed = sample.needed_width()
+  lines = sample.render(needed)
   for line in lines { expect sample.measure.width(line) == needed }
-  expect sample.sheet(border, needed - 1).render(sample.rows()) fails TooNarrow {
-    needed,
-    available: needed - 1,
-  }
+  expect sample.render(needed - 1) fails TooNarrow { needed, available: needed - 1 }
 }
 
 test "lines are equally wide for any text at all" (
@@ -54,62 +40,6 @@ test "lines are equally wide for any text at all" (
   }
 }
 
-const strokes = "│┌┬┐├┼┤└┴┘"
-
-// What lies from one upright stroke, at `x`, to the next. The strokes may differ in width, so the
-// text has spaces in place of its own.
-data Stretch { x: Int, text: Text }
-
-fn stretches(line: Str, measure: Measure) -> List<Stretch> {
-  var found = List<Stretch>(), x = 0
-  for character in unicode.graphemes(line) {
-    if strokes.contains(character) {
-      found.push(Stretch { x, text: " ".repeat(measure.width(character)) })
-    } else {
-      found[found.size - 1].text.add(character)
-    }
-
-    x += measure.width(character)
-  }
-
-  found
-}
-
-// A cell as it was drawn, with its padding and the boundary to its left.
-data Seen { entry: Entry, column: Size, lines: List<Text> }
-
-// Finds each cell's lines, and expects a stroke on both sides of every one, just where the header
-// has them, and none inside.
-fn read_back(sample: Sample, spare: Int) -> List<Seen> {
-  max_width = needed_width(sample, :single) + spare
-  output = sample.sheet(:single, max_width).render(sample.rows())
-  edges = stretches(output[0], sample.measure).map(stretch => stretch.x)
-  expect edges.size == 5
-
-  var rules = List<Size>()
-  for at, line in output {
-    if ["┤", "┘"].any(end => line.trim_end().ends_with(end)) { rules.push(at) }
-  }
-
-  expect rules.size == sample.row_count + 1
-  var seen = List<Seen>()
-  for top, row in sample.rows() {
-    for column, place in row {
-      entry = place else continue
-      lines = output[rules[top] + 1..rules[top + entry.span.rows]].map(line => {
-        found = stretches(line, sample.measure)
-        at = found.find_where(stretch => stretch.x == edges[column]) else panic("no left stroke")
-        expect found[at + 1].x == edges[column + entry.span.columns]
-        found[at].text
-      })
-
-      seen.push(Seen { entry, column, lines })
-    }
-  }
-
-  seen
-}
-
 fn without_spaces(text: Str) -> Text { Text.from_chars(text.chars.filter(c => not c.is_space())) }
 
 // The characters of each line that should be shown of a cell, without whitespace.
@@ -123,10 +53,10 @@ test "boundaries line up, and only whitespace is lost without an ellipsis" (
   sample: Sample,
   spare: Several,
 ) {
-  for Seen { entry, column, lines } in read_back(sample, spare) {
-    expected = expected_lines(entry.pieces)
+  for Seen { cell, lines } in read_back(sample, sample.needed_width() + spare) {
+    expected = expected_lines(cell.pieces)
     shown = lines.map(line => without_spaces(line))
-    if sample.settings[column].overflow is :wrap {
+    if cell.overflow is :wrap {
       expect shown.join("") == expected.join("")
       continue
     }
@@ -140,11 +70,8 @@ test "boundaries line up, and only whitespace is lost without an ellipsis" (
 }
 
 test "a column is at least as wide as its minimum" (sample: Sample, spare: Few) {
-  boundary = strokes.chars.map(c => sample.measure.width("{c}")).max() else 0
-  for Seen { entry, column, lines } in read_back(sample, spare) {
-    minimum = sample.settings[column..column + entry.span.columns].sum(setting => setting.minimum)
-    expect sample.measure.width(lines[0]) >= minimum + 2 * sample.padding + boundary
-  }
+  widths = reading.column_widths(sample, sample.needed_width() + spare)
+  for at, setting in sample.settings { expect widths[sample.column(at)] >= setting.minimum }
 }
 
 test "a letter keeps its accents wherever the line is cut" (accents: List<Few>, width: Several) {
@@ -162,13 +89,18 @@ test "a column's decimal marks are all in one place, and no amount is cut" (
 ) {
   var decimal = copy sample, places = Map<(Int, Int), Int>()
   for edit setting in decimal.settings { setting.align = :decimal }
-  for Seen { entry, column, lines } in read_back(decimal, spare) {
-    expect lines.sum(line => line.count("1,200.50")) == text_of(entry.pieces).count("1,200.50")
+  for edit row in decimal.drafts {
+    for edit draft in row { draft.align = none }
+  }
+
+  for Seen { cell, lines } in read_back(decimal, decimal.needed_width() + spare) {
+    if cell.top < sample.header_rows() { continue }
+    expect lines.sum(line => line.count("1,200.50")) == text_of(cell.pieces).count("1,200.50")
     for line in lines {
       (before, after) = line.cut_text("1,200.50")
       if after is none { continue }
       place = sample.measure.width("{before}1,200")
-      expect places.get_or_insert((column, entry.span.columns), place) == place
+      expect places.get_or_insert((cell.left, cell.right), place) == place
     }
   }
 }

@@ -1,5 +1,5 @@
 // Generated tables, made of the text and the measures that are likeliest to break one.
-import texttable { Align, Border, Column, Ellipsis, Overflow, Span, Table }
+import texttable { Align, Border, Column, Ellipsis, Overflow, Span, Table, TooNarrow }
 import unicode
 
 // `shown` is what a reader should see of a piece, apart from whitespace.
@@ -30,8 +30,12 @@ pub table Piece | text: Str         | shown: Str {
 
 pub type Measure = built_in | east_asian | code_points | erratic
 
+// A character that has no width under any of the measures, and so marks a place without moving it.
+pub const marker = "\u{2060}"
+
 pub fn character_width(character: Str, measure: Measure) -> Int {
   if character == " " { return 1 }
+  if character == marker { return 0 }
   match measure {
     :built_in => texttable.display_width(character)
     :east_asian => if character.chars.all(c => c is '…' | '─'..='╿') {
@@ -54,7 +58,16 @@ pub type Several = Int where 0 <= it <= 12
 pub type RowCount = Int where 0 <= it <= 5
 pub type Reach = Int where 1 <= it <= 3
 
+// With so few groups, neighbors often share one.
+pub table Group | pieces: List<Piece> {
+  ungrouped     | []
+  short         | [:han]
+  long          | [:word, :space, :amount, :line_feed, :accent, :person]
+}
+
 pub data Setting {
+  title: List<Piece>,
+  group: Group,
   align: Align,
   overflow: Overflow,
   minimum: Few,
@@ -64,86 +77,187 @@ pub data Setting {
 
 // These hold arrays and how much of each to use, since generated lists are mostly too short to
 // crowd a table.
-pub data Draft { pieces: [Piece; 12], piece_count: Several, reach: (Reach, Reach)? }
+pub data Draft { pieces: [Piece; 12], piece_count: Several, reach: (Reach, Reach)?, align: Align? }
 
+pub type Header = bare | titles | groups
+
+// Beside its three generated columns, a sample has a gutter, which no span reaches and whose cells
+// hold the marker. That shows where each row begins, whether or not it has a rule.
 pub data Sample {
   settings: [Setting; 3],
   drafts: [[Draft; 3]; 5],
   row_count: RowCount,
+  ruled: [Bool; 5],
+  header: Header,
+  is_gutter_first: Bool,
+  border: Border,
   measure: Measure,
   padding: Few,
   ellipsis: Ellipsis,
   should_fill: Bool,
 }
 
-pub data Entry { pieces: List<Piece>, span: Span }
+// A cell as it should be shown. Its rows count the header's, and its columns the gutter.
+pub data Cell {
+  top: Size,
+  bottom: Size,
+  left: Size,
+  right: Size,
+  pieces: List<Piece>,
+  align: Align,
+  overflow: Overflow,
+}
+
+pub data Entry { text: Text, span: Span }
 
 // A place that a span covers has no entry.
-pub type Entries = List<Entry?>
+pub data Row { entries: List<Entry?>, is_ruled: Bool }
 
 pub fn text_of(pieces: [Piece]) -> Text { pieces.map(piece => piece.text).join("") }
 
-fn entry_at(row: Entries, at: Size) -> Entry { row[at] else panic("a covered place was asked for") }
-fn text_at(row: Entries, at: Size) -> Text { text_of(entry_at(row, at).pieces) }
-fn span_at(row: Entries, at: Size) -> Span { entry_at(row, at).span }
-fn nothing(_row: Entries) -> Text { "" }
-fn every_row(_row: Entries) -> Bool { true }
+fn entry_at(row: Row, at: Size) -> Entry {
+  row.entries[at] else panic("a covered place was asked for")
+}
+
+fn text_at(row: Row, at: Size) -> Text { entry_at(row, at).text }
+fn span_at(row: Row, at: Size) -> Span { entry_at(row, at).span }
+fn is_ruled(row: Row) -> Bool { row.is_ruled }
+
+pub fn Sample.header_rows(self) -> Size { Int(@header) }
+
+// A table with no lines would show nothing, so one with no header has at least one row.
+pub fn Sample.body_rows(self) -> Size { max(@row_count, 1 - @header_rows()) }
+
+pub fn Sample.gutter(self) -> Size {
+  if @is_gutter_first { 0 } else { 3 }
+}
+
+// Returns the table's column for one of the three that are generated.
+pub fn Sample.column(self, generated: Size) -> Size {
+  if @is_gutter_first { generated + 1 } else { generated }
+}
+
+// Returns all the cells but the gutter's.
+pub fn Sample.cells(self) -> List<Cell> { @header_cells() + @body_cells() }
+
+fn Sample.header_cells(self) -> List<Cell> {
+  var cells = List<Cell>(), at = 0
+  if @header is :bare { return cells }
+  for run in @settings.chunks_by(setting => setting.group) {
+    is_grouped = @header is :groups and run[0].group is not :ungrouped
+    if is_grouped {
+      cells.push(Cell {
+        top: 0,
+        bottom: 1,
+        left: @column(at),
+        right: @column(at) + run.size,
+        pieces: run[0].group.pieces,
+        align: :center,
+        overflow: :wrap,
+      })
+    }
+
+    for setting in run {
+      cells.push(Cell {
+        top: if is_grouped { 1 } else { 0 },
+        bottom: @header_rows(),
+        left: @column(at),
+        right: @column(at) + 1,
+        pieces: setting.title,
+        align: if setting.align is :decimal { :right } else { setting.align },
+        overflow: :wrap,
+      })
+
+      at += 1
+    }
+  }
+
+  cells
+}
 
 // Cuts the drafts' spans down to the room that there is for them.
-pub fn Sample.rows(self) -> List<Entries> {
-  var rows = List<Entries>(), covered = Set<(Int, Int)>()
-  for top, drafts in @drafts[..@row_count] {
-    var row = Entries()
+fn Sample.body_cells(self) -> List<Cell> {
+  var cells = List<Cell>(), covered = Set<(Int, Int)>()
+  for top, drafts in @drafts[..@body_rows()] {
     for left, draft in drafts {
-      if covered.has((top, left)) {
-        row.push(none)
-        continue
-      }
-
+      if covered.has((top, left)) { continue }
       (down, across) = draft.reach else (1, 1)
-      bottom = min(top + down, @row_count)
+      bottom = min(top + down, @body_rows())
       var right = left + 1
       while right < min(left + across, 3) and not covered.has((top, right)) { right += 1 }
       for y in top..bottom {
         for x in left..right { covered.add((y, x)) }
       }
 
-      row.push(Entry {
+      cells.push(Cell {
+        top: @header_rows() + top,
+        bottom: @header_rows() + bottom,
+        left: @column(left),
+        right: @column(right),
         pieces: draft.pieces[..draft.piece_count],
-        span: Span { rows: bottom - top, columns: right - left },
+        align: draft.align else @settings[left].align,
+        overflow: @settings[left].overflow,
       })
     }
+  }
 
-    rows.push(row)
+  cells
+}
+
+pub fn Sample.rows(self) -> List<Row> {
+  var rows =
+    @ruled[..@body_rows()].map(ruled => Row { entries: List.filled(4, none), is_ruled: ruled })
+
+  for edit row in rows {
+    row.entries[@gutter()] = Entry { text: marker, span: Span {} }
+  }
+
+  for cell in @body_cells() {
+    (top, left) = (cell.top - @header_rows(), cell.left - @column(0))
+    rows[top].entries[cell.left] = Entry {
+      text: text_of(cell.pieces),
+      span: Span {
+        rows: cell.bottom - cell.top,
+        columns: cell.right - cell.left,
+        align: @drafts[top][left].align,
+      },
+    }
   }
 
   rows
 }
 
-// No span reaches the header or the fourth column, so they show where each column and row is.
-pub fn Sample.sheet(self, border: Border, max_width: Int?) -> Table<Entries> {
-  var columns = List<Column<Entries>>()
+pub fn Sample.sheet(self, max_width: Int?) -> Table<Row> {
+  var columns = List.filled_by(4, at => Column<Row> { text: text_at(_, at), span: span_at(_, at) })
   for at, setting in @settings {
-    columns.push(Column {
-      text: text_at(_, at),
-      span: span_at(_, at),
-      align: setting.align,
-      overflow: setting.overflow,
-      min_width: setting.minimum,
-      preferred_width: setting.preferred,
-      weight: setting.weight,
-    })
+    edit column = columns[@column(at)]
+    column.align = setting.align
+    column.overflow = setting.overflow
+    column.min_width = setting.minimum
+    column.preferred_width = setting.preferred
+    column.weight = setting.weight
+    if @header is not :bare { column.title = text_of(setting.title) }
+    if @header is :groups { column.group = text_of(setting.group.pieces) }
   }
 
-  columns.push(Column { title: "#", text: nothing })
+  if @header is not :bare { columns[@gutter()].title = marker }
+  if @header is :groups { columns[@gutter()].group = marker }
   Table {
     columns,
     max_width,
     should_fill: @should_fill,
-    border,
+    border: @border,
     padding: @padding,
     ellipsis: @ellipsis,
-    has_rule_above: every_row,
+    has_rule_above: is_ruled,
     measure: character_width(_, @measure),
   }
+}
+
+pub fn Sample.render(self, max_width: Int?) -> List<Text> { @sheet(max_width).render(@rows()) }
+
+// Returns the width that the program says the table needs.
+pub fn Sample.needed_width(self) -> Int {
+  _ = @render(-1) catch TooNarrow(refusal) { return refusal.needed }
+  panic("a negative width was accepted")
 }
