@@ -19,7 +19,7 @@ BadMeasure is Shown {
 pub data Character {
   start: Size,
   end: Size,
-  width: Width,
+  width: Size,
   is_space: Bool,
   starts_word: Bool,  // A line may break before it, even with no space there.
 }

@@ -6,9 +6,14 @@ import ./characters { Ruler, first_char, total_width }
 // be. Returns none for a line with no digit, which is only text.
 pub fn tail_width(line: Str, mark: Char, ruler: Ruler) -> Size? {
   characters = ruler.characters(line)
-  bases = characters.map(each => first_char(line[each.start..each.end]))
+  bases = characters.map(each => base_of(line[each.start..each.end]))
   start = find_mark(bases, mark) else end_of_number(bases) else return none
   total_width(characters[start..])
+}
+
+// A digit needn't come first in its character, since it can follow a sign such as U+0600.
+fn base_of(character: Str) -> Char {
+  character.chars.first_where(unicode.is_digit) else first_char(character)
 }
 
 // A mark follows a digit, or leads one as in ".5". The dot in "Rs.5" is an abbreviation's.

@@ -49,6 +49,14 @@ test "marks line up by display width, and digits needn't be ASCII" {
     == ["   1.5円", "１２.25 ", "   ٣    "]
 }
 
+test "a digit that's written under the Arabic number sign is still a digit" {
+  expect amounts().render(rows_of(["\u{600}٧", "1.25"])) == ["\u{600}٧   ", "1.25"]
+  expect Table { ..amounts(), max_width: 3 }.render(rows_of(["\u{600}٧ kg"])) fails TooNarrow {
+    needed: 4,
+    available: 3,
+  }
+}
+
 test "a number is never cut, though text beside it is" {
   var sheet = Table { ..amounts(), max_width: 7 }
   sheet.columns[0].overflow = each(:wrap, :truncate)

@@ -145,6 +145,25 @@ test "a negative width is refused" {
   expect sheet.render([["a\u{378}"]]) fails BadMeasure { character: "\u{378}", width: -1 }
 }
 
+fn widest_allowed(character: Str) -> Int {
+  if character.is_ascii() { 1 } else { 0xffff_ffff }
+}
+
+test "a letter and its vowel sign can each have the largest width that a measure may give" {
+  sheet = Table {
+    ..titled([""]),
+    border: :blank,
+    ellipsis: :tilde,
+    max_width: 80,
+    measure: widest_allowed,
+  }
+
+  expect sheet.render([["\u{1000}\u{102c}"]]) fails TooNarrow {
+    needed: 2 * 0xffff_ffff,
+    available: 80,
+  }
+}
+
 test "a character too wide for the table is refused before it can be wrapped" {
   sheet = Table { ..titled([""]), border: :blank, max_width: 1 }
   expect sheet.render([["a😀"]]) fails TooNarrow { needed: 2, available: 1 }

@@ -2,6 +2,7 @@
 import texttable { Border, Table, TooNarrow }
 import unicode
 import ./helpers { titled }
+import ./model
 import ./reading { Seen, read_back }
 import ./samples { Few, Piece, Sample, Several, text_of }
 
@@ -21,6 +22,28 @@ test "the width needed works, and one less is refused" (sample: Sample) {
   lines = sample.render(needed)
   for line in lines { expect sample.measure.width(line) == needed }
   expect sample.render(needed - 1) fails TooNarrow { needed, available: needed - 1 }
+}
+
+test "the width needed is the least that the model finds" (sample: Sample) {
+  expect sample.needed_width() == model.least_table_width(sample)
+}
+
+test "a column that no span covers gets its preference if there's room, and never more" (
+  sample: Sample,
+  spare: u8?,
+) {
+  loose = Sample { ..sample, should_fill: false }
+  natural = loose.measure.width(loose.render(none)[0])
+  max_width = spare.map(more => loose.needed_width() + more)
+  has_room = (max_width else natural) >= natural
+  widths = reading.column_widths(loose, max_width)
+  for at in 0..3 {
+    (column, preferred) = (loose.column(at), model.preferred_width(loose, at))
+    if has_room { expect widths[column] >= preferred }
+    is_spanned =
+      loose.cells().any(cell => cell.left <= column < cell.right and cell.right > cell.left + 1)
+    if not is_spanned { expect widths[column] <= preferred }
+  }
 }
 
 test "lines are equally wide for any text at all" (
