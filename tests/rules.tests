@@ -1,10 +1,10 @@
 // Checks the rules in NOTES.md on generated tables, by reading the output back as a person would.
-import texttable { Border, Table, TooNarrow }
+import texttable { Align, Border, Table, TooNarrow }
 import unicode
 import ./helpers { titled }
 import ./model
 import ./reading { Seen, read_back }
-import ./samples { Few, Piece, Sample, Several, text_of }
+import ./samples { Few, Measure, Piece, Sample, Several, text_of }
 
 test "lines are equally wide, and within the width allowed" (sample: Sample, spare: u8?) {
   max_width = spare.map(more => sample.needed_width() + more)
@@ -89,6 +89,69 @@ test "boundaries line up, and only whitespace is lost without an ellipsis" (
       expect line == whole
         or (line.strip_suffix(sample.ellipsis.mark) is some(kept) and whole.starts_with(kept))
     }
+  }
+}
+
+fn aligned(line: Str, align: Align, width: Int, measure: Measure) -> Text {
+  spare = width - measure.width(line)
+  before = if align is :left { 0 } else if align is :center { spare / 2 } else { spare }
+  " ".repeat(before) + line + " ".repeat(spare - before)
+}
+
+fn truncated(line: Str, width: Int, sample: Sample) -> Text {
+  var kept = model.characters(line)
+  while sample.measure.width(kept.join("") + sample.ellipsis.mark) > width
+      or model.is_space(kept.last() else "") {
+    _ = kept.pop() else panic("the ellipsis doesn't fit")
+  }
+
+  kept.join("") + sample.ellipsis.mark
+}
+
+fn visible(text: Str) -> List<Text> {
+  unicode.graphemes(text).filter(found => not model.is_space(found)).map(found => "{found}")
+}
+
+// Expects the first lines to share out a line's characters, each whole, and returns how many did.
+fn count_wrapped(line: Str, shown: [Text]) -> Size {
+  var count = 0, taken = List<Text>()
+  for character in model.characters(line) {
+    taken.append(visible(character))
+    if not taken.is_empty() and taken == visible(shown[count]) {
+      taken.clear()
+      count += 1
+    }
+  }
+
+  expect taken.is_empty()
+  count
+}
+
+test "a line that fits is shown whole, and one that doesn't is cut only between characters" (
+  sample: Sample,
+  spare: Several?,
+) {
+  max_width = spare.map(more => sample.needed_width() + more)
+  for Seen { cell, lines } in read_back(sample, max_width) {
+    width = sample.measure.width(lines[0])
+    var at = 0
+    for whole in model.whole_lines(cell.pieces) {
+      expected = if model.number_in(cell, whole, sample.measure) is some(number) {
+        whole + " ".repeat(model.longest_number(sample, cell).tail - number.tail)
+      } else if sample.measure.width(whole) <= width {
+        whole
+      } else if cell.overflow is :truncate {
+        truncated(whole, width, sample)
+      } else {
+        at += count_wrapped(whole, lines[at..])
+        continue
+      }
+
+      expect lines[at] == aligned(expected, cell.align, width, sample.measure)
+      at += 1
+    }
+
+    for line in lines[at..] { expect line == " ".repeat(width) }
   }
 }
 
