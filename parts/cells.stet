@@ -23,7 +23,26 @@ pub fn Typesetter.new(take ruler: Ruler, ellipsis: Ellipsis) -> Typesetter {
   Typesetter { ellipsis: Line { text: ellipsis.mark, width: ruler.width(ellipsis.mark) }, ruler }
 }
 
+// Whether a line can be shown in a width at all: whole, cut short by the ellipsis, or wrapped with
+// no character split or lost.
+spec fn Typesetter.can_show(self, line: Line, overflow: Overflow, width: Int) -> Bool {
+  match overflow {
+    :truncate => line.width <= width or @ellipsis.width <= width
+    :wrap => @ruler.characters(line.text) returns characters
+      and every each in characters { each.is_space or each.width <= width }
+  }
+}
+
 pub fn Typesetter.cell(self, text: Str, align: Align, overflow: Overflow) -> Cell {
+  claim if succeeds { result.align == align and result.overflow == overflow }
+
+  // The least that a cell asks for is enough for all its lines, and nothing less would be.
+  claim if succeeds {
+    (every line in result.lines { @can_show(line, overflow, result.need.least) })
+      and (result.need.least == 0
+        or any line in result.lines { not @can_show(line, overflow, result.need.least - 1) })
+  }
+
   var lines = List<Line>(), need = Need {}
   for line in take clean_lines(text) {
     characters = @ruler.characters(line)
@@ -49,6 +68,22 @@ pub fn Typesetter.fit(self, edit cell: Cell, width: Size) {
     every line in cell.lines { line.width <= width }
   }
 
+  // A line that fits is never cut, whatever happens to the others.
+  claim if succeeds {
+    every line in old cell.lines { line.width > width or cell.lines.has(line) }
+  }
+
+  // Truncation keeps each line in its place, and shows the ellipsis on each that it changes.
+  claim if succeeds and cell.overflow is :truncate {
+    cell.lines.size == old cell.lines.size and every at, line in old cell.lines {
+      if line.width <= width {
+        cell.lines[at] == line
+      } else {
+        cell.lines[at].text.ends_with(@ellipsis.text)
+      }
+    }
+  }
+
   if cell.lines.all(line => line.width <= width) { return }
   var fitted = List<Line>()
   for line in cell.lines {
@@ -68,6 +103,8 @@ pub fn Typesetter.fit(self, edit cell: Cell, width: Size) {
 
 // Adds spaces after one of a cell's lines, and has the cell ask for room to show it whole.
 pub fn Cell.pad_number(edit self, index: Size, spaces: Size) {
+  claim @need.least == max(old @need.least, @lines[index].width)
+
   edit line = @lines[index]
   line.text.add(" ".repeat(spaces))
   line.width += spaces
