@@ -180,7 +180,33 @@ fn Table.rules(self, header_rows: Size, rows: [Row]) -> List<Bool> {
   rules
 }
 
+// Whether the widths meet every minimum that the user set, and leave every cell what it needs.
+spec fn Table.can_use(self, widths: [Size], grid: Grid, pen: Pen) -> Bool {
+  widths.size == @columns.size
+    and (every at, column in @columns { widths[at] >= column.min_width })
+    and grid.fits_in(widths, pen.gap())
+}
+
 fn Table.negotiate_widths(self, grid: Grid, pen: Pen) -> List<Size> {
+  proved require grid.column_count == @columns.size > 0
+  claim if succeeds { @can_use(result, grid, pen) }
+  claim if succeeds and @max_width is some(limit) {
+    used = pen.table_width(result)
+    used <= limit and (used == limit or not @should_fill)
+  }
+
+  // The width that a refusal reports is more than was allowed, it's enough, and nothing less is.
+  claim if fails TooNarrow { needed, available } {
+    @max_width == available
+      and available < needed
+      and (any least: List<Size> {
+        @can_use(least, grid, pen) and pen.table_width(least) == needed
+      })
+      and every other: List<Size> {
+        if @can_use(other, grid, pen) { pen.table_width(other) >= needed }
+      }
+  }
+
   needs = grid.column_needs()
   var demands = List<Demand>()
   for at, column in @columns {

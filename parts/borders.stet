@@ -49,6 +49,12 @@ pub fn Pen.new(border: Border, padding: Width, ruler: Ruler) -> Pen {
 // Returns the width between the text of two neighboring columns.
 pub fn Pen.gap(self) -> Size { @thickness + 2 * @padding }
 
+// The width of a table with these columns: theirs, the gaps between them, and the frame.
+pub spec fn Pen.table_width(self, widths: [Size]) -> Int {
+  frame = if @border.has_frame { 2 * (@thickness + @padding) } else { 0 }
+  widths.sum() + (widths.size - 1) * (@thickness + 2 * @padding) + frame
+}
+
 // Returns the width of all that isn't the columns' own.
 pub fn Pen.borders_width(self, column_count: Size) -> Size {
   require column_count > 0

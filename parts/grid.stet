@@ -10,6 +10,16 @@ pub data Area { top: Size, bottom: Size, left: Size, right: Size }
 
 pub data Placed { area: Area, cell: Cell }
 
+// The width that a cell needs of its columns, beyond that of the gaps between them.
+spec fn Placed.lack(self, gap: Int) -> Int {
+  @cell.need.least - (@area.right - @area.left - 1) * gap
+}
+
+// Whether this cell spans just the columns from start to end, and needs just this width of them.
+spec fn Placed.asks_for(self, start: Int, end: Int, width: Int, gap: Int) -> Bool {
+  start == @area.left and end == @area.right and end > start + 1 and width == max(@lack(gap), 0)
+}
+
 pub type SpanProblem = empty | past_edge | overlap
 
 pub type Grid {
@@ -19,6 +29,9 @@ pub type Grid {
   // For each place, row by row, this has the index of the cell that covers it.
   owners: List<Size?>,
 }
+  claim every placed in @cells {
+    placed.area.bottom <= @row_count and placed.area.right <= @column_count
+  }
 
 pub fn Grid.new(row_count: Size, column_count: Size) -> Grid {
   Grid { row_count, column_count, cells: [], owners: List.filled(row_count * column_count, none) }
@@ -75,11 +88,31 @@ pub fn Grid.align_decimals(edit self, marks: [Char], ruler: Ruler) {
   }
 }
 
+// Whether columns of these widths give every cell the least that it needs.
+pub spec fn Grid.fits_in(self, widths: [Size], gap: Int) -> Bool {
+  widths.size == @column_count and every placed in @cells {
+    widths[placed.area.left..placed.area.right].sum() >= placed.lack(gap)
+  }
+}
+
 // Returns what each column needs for the cells that are in it alone.
 pub fn Grid.column_needs(self) -> List<Need> {
+  claim result.size == @column_count
+  claim every placed in @cells {
+    if placed.area.is_one_column() { result[placed.area.left].least >= placed.cell.need.least }
+  }
+
+  claim every at, need in result {
+    need.least == 0 or any placed in @cells {
+      placed.area.is_one_column()
+        and placed.area.left == at
+        and placed.cell.need.least == need.least
+    }
+  }
+
   var needs = List.filled(@column_count, Need {})
   for Placed { area, cell } in @cells {
-    if area.right == area.left + 1 { needs[area.left] = needs[area.left].or(cell.need) }
+    if area.is_one_column() { needs[area.left] = needs[area.left].or(cell.need) }
   }
 
   needs
@@ -87,9 +120,31 @@ pub fn Grid.column_needs(self) -> List<Need> {
 
 // Returns what each range of columns needs for the cells that span it, which can use its gaps too.
 pub fn Grid.span_demands(self, gap: Size) -> List<SpanDemand> {
+  claim every placed in @cells {
+    placed.area.is_one_column() or any span in result {
+      span.start == placed.area.left
+        and span.end == placed.area.right
+        and span.need.least >= placed.lack(gap)
+    }
+  }
+
+  claim every span in result {
+    any placed in @cells { placed.asks_for(span.start, span.end, span.need.least, gap) }
+  }
+
   var needs = Map<(Size, Size), Need>()
-  for Placed { area, cell } in @cells {
-    if area.right == area.left + 1 { continue }
+  for at, Placed { area, cell } in @cells {
+    invariant every placed in @cells[..at] {
+      placed.area.is_one_column()
+        or (needs.get((placed.area.left, placed.area.right)) is some(need)
+          and need.least >= placed.lack(gap))
+    }
+
+    invariant every columns, need in needs {
+      any placed in @cells { placed.asks_for(columns.0, columns.1, need.least, gap) }
+    }
+
+    if area.is_one_column() { continue }
     edit need = needs.get_or_insert((area.left, area.right), Need {})
     need = need.or(cell.need.less(area.gaps_width(gap)))
   }
@@ -107,5 +162,7 @@ pub fn Grid.fit(edit self, widths: [Size], gap: Size, typesetter: Typesetter) {
 pub fn Area.width(self, widths: [Size], gap: Size) -> Size {
   widths[@left..@right].sum() + @gaps_width(gap)
 }
+
+fn Area.is_one_column(self) -> Bool { @right == @left + 1 }
 
 fn Area.gaps_width(self, gap: Size) -> Size { (@right - @left - 1) * gap }
