@@ -195,6 +195,26 @@ fn Table.negotiate_widths(self, grid: Grid, pen: Pen) -> List<Size> {
     used <= limit and (used == limit or not @should_fill)
   }
 
+  // A column falls short of its preference only if the table takes all of max_width.
+  claim if succeeds and not (@max_width is some(limit) and pen.table_width(result) == limit) {
+    (every at, column in @columns { result[at] >= (column.preferred_width else 0) })
+      and every placed in grid.cells {
+        at = placed.area.left
+        if placed.area.right == at + 1 and @columns[at].preferred_width is none {
+          result[at] >= placed.cell.need.full
+        }
+      }
+  }
+
+  // It exceeds a preferred_width only to fill the table, to meet a minimum or under a span.
+  claim if succeeds and not @should_fill {
+    every at, column in @columns {
+      if column.preferred_width is some(preferred) and result[at] > preferred {
+        result[at] == column.min_width or grid.may_widen(at, result[at])
+      }
+    }
+  }
+
   // The width that a refusal reports is more than was allowed, it's enough, and nothing less is.
   claim if fails TooNarrow { needed, available } {
     @max_width == available

@@ -95,11 +95,22 @@ pub spec fn Grid.fits_in(self, widths: [Size], gap: Int) -> Bool {
   }
 }
 
+// Whether a cell spans this column, or can't do with less than this width of it.
+pub spec fn Grid.may_widen(self, column: Int, width: Int) -> Bool {
+  any placed in @cells {
+    placed.area.left <= column < placed.area.right
+      and (not placed.area.is_one_column() or placed.cell.need.least >= width)
+  }
+}
+
 // Returns what each column needs for the cells that are in it alone.
 pub fn Grid.column_needs(self) -> List<Need> {
   claim result.size == @column_count
   claim every placed in @cells {
-    if placed.area.is_one_column() { result[placed.area.left].least >= placed.cell.need.least }
+    if placed.area.is_one_column() {
+      need = result[placed.area.left]
+      need.least >= placed.cell.need.least and need.full >= placed.cell.need.full
+    }
   }
 
   claim every at, need in result {

@@ -48,6 +48,12 @@ spec fn holds(widths: [Size], span: SpanDemand) -> Bool {
   span.end <= widths.size and widths[span.start..span.end].sum() >= span.need.least
 }
 
+spec fn Demand.wish(self) -> Int { max(max(@minimum, @need.least), @preferred else @need.full) }
+
+spec fn is_spanned(at: Int, spans: [SpanDemand]) -> Bool {
+  any span in spans { span.start <= at < span.end }
+}
+
 // Starts each column at its minimum, and hands out what's left in rounds: first to keep words
 // whole, then to reach the preferences, and then, if asked, to fill the room.
 pub fn negotiate(demands: [Demand], spans: [SpanDemand], room: Room) -> List<Size> {
@@ -70,6 +76,17 @@ pub fn negotiate(demands: [Demand], spans: [SpanDemand], room: Room) -> List<Siz
   claim if succeeds and room.available is some(available) {
     used = room.borders + result.sum()
     used <= available and (used == available or not room.should_fill)
+  }
+
+  // A column falls short of its preference only if the room is used up, and exceeds it only to fill
+  // the room or to hold a span.
+  claim if succeeds
+      and not (room.available is some(available) and room.borders + result.sum() == available) {
+    every at, demand in demands { result[at] >= demand.wish() }
+  }
+
+  claim if succeeds and not room.should_fill {
+    every at, demand in demands { is_spanned(at, spans) or result[at] <= demand.wish() }
   }
 
   preferences = preferred_widths(demands, spans)
@@ -109,6 +126,8 @@ fn least_widths(demands: [Demand], spans: [SpanDemand]) -> List<Size> {
     if meets_minimums(other, demands, spans) { result.sum() <= other.sum() }
   }
 
+  claim every at, demand in demands { is_spanned(at, spans) or result[at] <= demand.wish() }
+
   holding_spans(demands.map(demand => demand.least()), spans)
 }
 
@@ -117,6 +136,9 @@ fn least_widths(demands: [Demand], spans: [SpanDemand]) -> List<Size> {
 fn preferred_widths(demands: [Demand], spans: [SpanDemand]) -> List<Size> {
   require spans.all(span => span.end <= demands.size)
   claim meets_minimums(result, demands, spans)
+  claim every at, demand in demands {
+    result[at] == demand.wish() or (result[at] > demand.wish() and is_spanned(at, spans))
+  }
 
   var widths: List<Size> =
     demands.map(demand => max(demand.least(), demand.preferred else demand.need.full))
@@ -130,6 +152,9 @@ fn preferred_widths(demands: [Demand], spans: [SpanDemand]) -> List<Size> {
 fn word_widths(demands: [Demand], spans: [SpanDemand], preferences: [Size]) -> List<Size> {
   require spans.all(span => span.end <= demands.size), preferences.size == demands.size
   claim meets_minimums(result, demands, spans)
+  claim every at, demand in demands {
+    is_spanned(at, spans) or result[at] <= max(demand.least(), preferences[at])
+  }
 
   var widths: List<Size> = List.filled_by(
     demands.size,
@@ -149,6 +174,7 @@ fn spread_spans(
   wanted: fn(Need) -> Size,
 ) {
   claim widths.size == old widths.size and every at, width in widths { width >= (old widths)[at] }
+  claim every at, width in widths { is_spanned(at, spans) or width == (old widths)[at] }
 
   weights = demands.map(demand => demand.weight)
   for span in spans.sorted_by(each => each.end - each.start) {
@@ -162,6 +188,7 @@ fn spread_spans(
 fn holding_spans(floors: [Size], spans: [SpanDemand]) -> List<Size> {
   require spans.all(span => span.end <= floors.size)
   claim result.size == floors.size and every at, floor in floors { result[at] >= floor }
+  claim every at, floor in floors { is_spanned(at, spans) or result[at] == floor }
   claim every span in spans { holds(result, span) }
   claim every other: List<Size> {
     if covers(other, floors, spans) { result.sum() <= other.sum() }
