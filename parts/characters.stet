@@ -26,8 +26,41 @@ pub data Character {
 
 // A measure, with its answers for printable ASCII worked out beforehand.
 pub type Ruler { measure: fn(Str) -> Int, ascii_widths: List<Int> }
+  claim answer(@measure, " ") == 1
+  claim every at, width in @ascii_widths {
+    at < 95 and answer(@measure, "{Char(u8(at + 32))}") == width
+  }
+
+// This is for claims, to which its result is none if the measure panics or never returns.
+fn answer(measure: fn(Str) -> Int, piece: Str) -> Int? { measure(piece) }
+
+// Whether a text is made of pieces whose widths, by the user's measure, add up to this one. The
+// pieces are those that the program measured. That a terminal sees the same ones is only tested.
+pub spec fn Ruler.has_width(self, text: [u8], width: Int) -> Bool {
+  decreases text.size
+
+  if text.size == 0 { return width == 0 }
+  any piece: Text {
+    rest = text.size - piece.size
+    0 <= rest < text.size
+      and text[rest..] == piece.bytes
+      and answer(@measure, piece) is some(last)
+      and @has_width(text[..rest], width - last)
+  }
+}
+
+// Whether these characters follow one another in a line, and each has the width of its text.
+pub spec fn Ruler.has_measured(self, characters: [Character], line: [u8]) -> Bool {
+  every at, each in characters {
+    each.start <= each.end <= line.size
+      and (at == 0 or characters[at - 1].end == each.start)
+      and @has_width(line[each.start..each.end], each.width)
+  }
+}
 
 pub fn Ruler.new(take measure: fn(Str) -> Int) -> Ruler {
+  claim if succeeds { identical(result.measure, old measure) }
+
   space_width = measure(" ")
   if space_width != 1 { fail BadMeasure { character: " ", width: space_width } }
 
@@ -37,23 +70,40 @@ pub fn Ruler.new(take measure: fn(Str) -> Int) -> Ruler {
 }
 
 fn Ruler.grapheme_width(self, grapheme: Str) -> Width {
+  claim if succeeds { answer(@measure, grapheme) == result }
+
   is_plain = grapheme.size == 1 and grapheme[0] is ' '..='~'
   width = if is_plain { @ascii_widths[grapheme[0] - ' '] } else { @measure(grapheme) }
   Width.of(width) else fail BadMeasure { character: grapheme, width }
 }
 
-pub fn Ruler.width(self, line: Str) -> Size { total_width(@characters(line)) }
+pub fn Ruler.width(self, line: Str) -> Size {
+  claim if succeeds { @has_width(line.bytes, result) }
+
+  total_width(@characters(line))
+}
 
 pub fn Ruler.characters(self, line: Str) -> List<Character> {
+  claim if succeeds { @has_measured(result, line.bytes) }
+  claim if succeeds { @has_width(line.bytes, result.sum(each => each.width)) }
+
   var characters = List<Character>(), start = 0, previous = ' '
   characters.reserve(line.size)
   for grapheme in unicode.graphemes(line) {
+    invariant start <= line.size and _rest.rest == line.bytes[start..]
+    invariant start == if characters.size == 0 { 0 } else { characters[characters.size - 1].end }
+    invariant characters.size == 0 or characters[0].start == 0
+    invariant @has_measured(characters, line.bytes)
+
     end = start + grapheme.size
     width = @grapheme_width(grapheme)
     first = first_char(grapheme)
+    prove grapheme.bytes == line.bytes[start..end]
+    proof one_piece(self, grapheme, width)
 
     // Unicode makes a few vowel signs, as in Burmese, graphemes of their own.
     if is_spacing_mark(first) and edit characters.last() is some(base) {
+      proof widths_add(self, line.bytes[base.start..start], base.width, grapheme.bytes, width)
       base = Character { ..base, end, width: base.width + width, is_space: false }
     } else {
       is_space = grapheme.size == first.utf8_size() and is_breaking_space(first)
@@ -63,6 +113,13 @@ pub fn Ruler.characters(self, line: Str) -> List<Character> {
 
     start = end
     previous = first
+  }
+
+  // The library doesn't claim this, so it's checked.
+  if start != line.size { panic("a line's graphemes make up all of it") }
+
+  prove if characters.size > 0 { @has_width(line.bytes, characters.sum(each => each.width)) } by {
+    run_has_width(self, characters, line.bytes)
   }
 
   characters
@@ -95,4 +152,61 @@ fn is_word_boundary(before: Char, after: Char) -> Bool {
 
 fn is_opening(c: Char) -> Bool {
   unicode.category(c) is :open_punctuation | :initial_punctuation
+}
+
+pub proof fn one_piece(ruler: Ruler, piece: Str, width: Int) {
+  require piece.size > 0, answer(ruler.measure, piece) == width
+  claim ruler.has_width(piece.bytes, width)
+}
+
+pub proof fn widths_add(
+  ruler: Ruler,
+  first: [u8],
+  first_width: Int,
+  second: [u8],
+  second_width: Int,
+) {
+  require ruler.has_width(first, first_width), ruler.has_width(second, second_width)
+  claim ruler.has_width(first + second, first_width + second_width)
+  decreases second.size
+
+  prove every piece: Text {
+    rest = second.size - piece.size
+    if 0 <= rest < second.size
+        and second[rest..] == piece.bytes
+        and answer(ruler.measure, piece) is some(last)
+        and ruler.has_width(second[..rest], second_width - last) {
+      ruler.has_width(first + second, first_width + second_width)
+    }
+  } by {
+    rest = second.size - piece.size
+    if 0 <= rest < second.size
+        and answer(ruler.measure, piece) is some(last)
+        and ruler.has_width(second[..rest], second_width - last) {
+      widths_add(ruler, first, first_width, second[..rest], second_width - last)
+      prove (first + second)[..first.size + rest] == first + second[..rest]
+      prove (first + second)[first.size + rest..] == second[rest..]
+    }
+  }
+}
+
+pub proof fn run_has_width(ruler: Ruler, characters: [Character], line: [u8]) {
+  require characters.size > 0, ruler.has_measured(characters, line)
+  claim characters[0].start <= characters[characters.size - 1].end
+  claim ruler.has_width(
+    line[characters[0].start..characters[characters.size - 1].end],
+    characters.sum(each => each.width),
+  )
+
+  if characters.size > 1 {
+    (before, last) = (characters[..characters.size - 1], characters[characters.size - 1])
+    run_has_width(ruler, before, line)
+    widths_add(
+      ruler,
+      line[characters[0].start..last.start],
+      before.sum(each => each.width),
+      line[last.start..last.end],
+      last.width,
+    )
+  }
 }
