@@ -1,5 +1,5 @@
 // A cell's text: what width it needs, and how it's fitted to the width that it gets.
-import ./characters { Ruler, total_width }
+import ./characters { Ruler, spaces_have_width, total_width, widths_add }
 import ./cleaning { clean_lines }
 import ./fitting { Line }
 import ./widths { Need }
@@ -16,10 +16,17 @@ pub table Ellipsis | mark: Str {
 
 // Makes and fits cells under one measure.
 pub type Typesetter { pub readonly ruler: Ruler, ellipsis: Line }
+  claim @ellipsis.is_measured(@ruler)
 
 pub data Cell { align: Align, overflow: Overflow, lines: List<Line>, need: Need }
 
+pub spec fn Cell.is_measured(self, ruler: Ruler) -> Bool {
+  every line in @lines { line.is_measured(ruler) }
+}
+
 pub fn Typesetter.new(take ruler: Ruler, ellipsis: Ellipsis) -> Typesetter {
+  claim if succeeds { identical(result.ruler, old ruler) }
+
   Typesetter { ellipsis: Line { text: ellipsis.mark, width: ruler.width(ellipsis.mark) }, ruler }
 }
 
@@ -35,6 +42,7 @@ spec fn Typesetter.can_show(self, line: Line, overflow: Overflow, width: Int) ->
 
 pub fn Typesetter.cell(self, text: Str, align: Align, overflow: Overflow) -> Cell {
   claim if succeeds { result.align == align and result.overflow == overflow }
+  claim if succeeds { result.is_measured(@ruler) }
 
   // The least that a cell asks for is enough for all its lines, and nothing less would be.
   claim if succeeds {
@@ -67,6 +75,8 @@ pub fn Typesetter.fit(self, edit cell: Cell, width: Size) {
   claim if succeeds {
     every line in cell.lines { line.width <= width }
   }
+
+  claim if succeeds and (old cell).is_measured(@ruler) { cell.is_measured(@ruler) }
 
   // A line that fits is never cut, whatever happens to the others.
   claim if succeeds {
@@ -104,8 +114,20 @@ pub fn Typesetter.fit(self, edit cell: Cell, width: Size) {
 // Adds spaces after one of a cell's lines, and has the cell ask for room to show it whole.
 pub fn Cell.pad_number(edit self, index: Size, spaces: Size) {
   claim @need.least == max(old @need.least, @lines[index].width)
+  claim every ruler: Ruler {
+    if (old self).is_measured(ruler) { @is_measured(ruler) }
+  }
 
   edit line = @lines[index]
+  prove every ruler: Ruler {
+    if line.is_measured(ruler) {
+      ruler.has_width(line.text.bytes + repeated_byte(' ', spaces), line.width + spaces)
+    }
+  } by {
+    spaces_have_width(ruler, spaces)
+    widths_add(ruler, line.text.bytes, line.width, repeated_byte(' ', spaces), spaces)
+  }
+
   line.text.add(" ".repeat(spaces))
   line.width += spaces
   @need = @need.or(Need { least: line.width, words: line.width, full: line.width })

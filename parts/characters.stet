@@ -210,3 +210,14 @@ pub proof fn run_has_width(ruler: Ruler, characters: [Character], line: [u8]) {
     )
   }
 }
+
+pub proof fn spaces_have_width(ruler: Ruler, count: Size) {
+  claim ruler.has_width(repeated_byte(' ', count), count)
+
+  if count > 0 {
+    spaces_have_width(ruler, count - 1)
+    one_piece(ruler, " ", 1)
+    widths_add(ruler, repeated_byte(' ', count - 1), count - 1, " ".bytes, 1)
+    prove repeated_byte(' ', count) == repeated_byte(' ', count - 1) + " ".bytes
+  }
+}

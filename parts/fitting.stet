@@ -1,8 +1,11 @@
 // Fits one line of a cell into a width, by wrapping or truncating it.
-import ./characters { Character, total_width }
+import ./characters { Character, Ruler, run_has_width, total_width, widths_add }
 
 // One line of a cell's text, and its width under the measure in use.
 pub data Line { text: Text, width: Size }
+
+// Whether the width that a line carries is that of its text.
+pub spec fn Line.is_measured(self, ruler: Ruler) -> Bool { ruler.has_width(@text.bytes, @width) }
 
 // The characters from start to end, which go on one line.
 data Run { start: Size, end: Size }
@@ -112,6 +115,11 @@ fn wrap_runs(characters: [Character], width: Size) -> List<Run> {
 // The characters are the line's, here and in `truncate`.
 pub fn wrap(line: Str, characters: [Character], width: Size) -> List<Line> {
   require are_within(characters, line), widest_character(characters) <= width
+  claim every ruler: Ruler {
+    if ruler.has_measured(characters, line.bytes) {
+      every part in result { part.is_measured(ruler) }
+    }
+  }
 
   wrap_runs(characters, width).map(run => line_of(line, characters[run.start..run.end]))
 }
@@ -120,9 +128,22 @@ pub fn wrap(line: Str, characters: [Character], width: Size) -> List<Line> {
 pub fn truncate(line: Str, characters: [Character], width: Size, ellipsis: Line) -> Line {
   require are_within(characters, line), ellipsis.width <= width
   claim result.width <= width and result.text.ends_with(ellipsis.text)
+  claim every ruler: Ruler {
+    if ruler.has_measured(characters, line.bytes) and ellipsis.is_measured(ruler) {
+      result.is_measured(ruler)
+    }
+  }
 
   fitting = characters[..count_fitting(characters, width - ellipsis.width)]
   kept = line_of(line, fitting[..count_before_spaces(fitting)])
+  prove every ruler: Ruler {
+    if kept.is_measured(ruler) and ellipsis.is_measured(ruler) {
+      ruler.has_width(kept.text.bytes + ellipsis.text.bytes, kept.width + ellipsis.width)
+    }
+  } by {
+    widths_add(ruler, kept.text.bytes, kept.width, ellipsis.text.bytes, ellipsis.width)
+  }
+
   Line { text: kept.text + ellipsis.text, width: kept.width + ellipsis.width }
 }
 
@@ -132,8 +153,19 @@ fn are_within(characters: [Character], line: Str) -> Bool {
 
 fn line_of(line: Str, characters: [Character]) -> Line {
   claim result.width == width_of(characters)
+  claim every ruler: Ruler {
+    if ruler.has_measured(characters, line.bytes) { result.is_measured(ruler) }
+  }
 
   if characters.is_empty() { return Line { text: "", width: 0 } }
   text = line[characters[0].start..characters[characters.size - 1].end]
+  prove every ruler: Ruler {
+    if ruler.has_measured(characters, line.bytes) {
+      ruler.has_width(text.bytes, width_of(characters))
+    }
+  } by {
+    run_has_width(ruler, characters, line.bytes)
+  }
+
   Line { text, width: total_width(characters) }
 }

@@ -33,6 +33,10 @@ pub type Grid {
     placed.area.bottom <= @row_count and placed.area.right <= @column_count
   }
 
+pub spec fn Grid.is_measured(self, ruler: Ruler) -> Bool {
+  every placed in @cells { placed.cell.is_measured(ruler) }
+}
+
 pub fn Grid.new(row_count: Size, column_count: Size) -> Grid {
   Grid { row_count, column_count, cells: [], owners: List.filled(row_count * column_count, none) }
 }
@@ -71,6 +75,8 @@ data Number { cell: Size, line: Size, tail: Size }
 // Pads numbers so that their marks line up when they're aligned right. A number lines up with
 // those that cover the same columns. `marks` has each column's decimal mark.
 pub fn Grid.align_decimals(edit self, marks: [Char], ruler: Ruler) {
+  claim if (old self).is_measured(ruler) { @is_measured(ruler) }
+
   var groups = Map<(Size, Size), List<Number>>()
   for index, Placed { area, cell } in @cells {
     if cell.align is not :decimal { continue }
@@ -164,6 +170,8 @@ pub fn Grid.span_demands(self, gap: Size) -> List<SpanDemand> {
 }
 
 pub fn Grid.fit(edit self, widths: [Size], gap: Size, typesetter: Typesetter) {
+  claim if succeeds and (old self).is_measured(typesetter.ruler) { @is_measured(typesetter.ruler) }
+
   for edit placed in @cells {
     typesetter.fit(edit placed.cell, placed.area.width(widths, gap))
   }
