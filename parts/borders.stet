@@ -1,5 +1,5 @@
 // The border styles, and how they're drawn under a measure that may find their glyphs wide.
-import ./characters { Ruler, Width }
+import ./characters { Ruler, Width, additions_add, one_piece, spaces_have_width }
 import ./fitting { Line }
 
 // The glyphs are the two strokes, and then the nine junctions in reading order.
@@ -11,6 +11,11 @@ pub table Border | glyphs: Str   | has_frame: Bool | has_rules: Bool {
   ascii          | "-|+++++++++" | true            | true
   plain          | "-          " | false           | true
   blank          | "           " | false           | false
+}
+
+// Whether a text begins with the style's upright stroke, or with one of its junctions.
+pub spec fn Border.is_upright(self, text: [u8]) -> Bool {
+  any at, glyph in @glyphs.char_list() { at > 0 and text.starts_with("{glyph}".bytes) }
 }
 
 // The strokes that meet where a boundary between columns crosses a line of output.
@@ -26,9 +31,19 @@ pub type Pen {
   vertical: Line,
   junctions: List<Line>,
   filler: Text,  // This is 1 wide, and makes up what a wide horizontal stroke can't.
+  pub readonly ruler: ProofOnly<Ruler>,
 }
+  claim @horizontal.is_measured(@ruler) and @ruler.has_width(@filler.bytes, 1)
+  claim every glyph in [@vertical] + @junctions {
+    glyph.is_measured(@ruler) and @border.is_upright(glyph.text.bytes)
+  }
 
 pub fn Pen.new(border: Border, padding: Width, ruler: Ruler) -> Pen {
+  claim if succeeds {
+    result.border == border and result.padding == padding and identical(result.ruler, ruler)
+  }
+
+  proof one_piece(ruler, " ", 1)
   glyphs = border.glyphs.char_list().map(c => Line { text: "{c}", width: ruler.width("{c}") })
 
   // A boundary of no width would let neighboring cells seem to run together.
@@ -43,6 +58,7 @@ pub fn Pen.new(border: Border, padding: Width, ruler: Ruler) -> Pen {
     vertical: glyphs[1],
     junctions: glyphs[2..],
     filler: if ruler.width("-") == 1 { "-" } else { " " },
+    ruler: proof_only(ruler),
   }
 }
 
@@ -63,12 +79,30 @@ pub fn Pen.borders_width(self, column_count: Size) -> Size {
 }
 
 pub fn Pen.add_rule(self, edit out: Text, width: Size) {
+  claim @ruler.has_added(old out.bytes, out.bytes, width)
+
   strokes = if @horizontal.width == 0 { 0 } else { width / @horizontal.width }
-  for _ in 0..strokes { out.add(@horizontal.text) }
-  for _ in strokes * @horizontal.width..width { out.add(@filler) }
+  for drawn in 0..strokes {
+    invariant @ruler.has_added(old out.bytes, out.bytes, drawn * @horizontal.width)
+
+    spec before = out
+    out.add(@horizontal.text)
+    prove @ruler.has_added(before.bytes, out.bytes, @horizontal.width)
+  }
+
+  for filled in strokes * @horizontal.width..width {
+    invariant @ruler.has_added(old out.bytes, out.bytes, filled)
+
+    spec before = out
+    out.add(@filler)
+    prove @ruler.has_added(before.bytes, out.bytes, 1)
+  }
 }
 
 pub fn Pen.add_boundary(self, edit out: Text, arms: Arms) {
+  claim @ruler.has_added(old out.bytes, out.bytes, @thickness)
+  claim if arms.up or arms.down { @border.is_upright(out.bytes[old out.size..]) }
+
   if not arms.up and not arms.down { return @add_rule(edit out, @thickness) }
 
   glyph = if arms.left or arms.right {
@@ -78,6 +112,7 @@ pub fn Pen.add_boundary(self, edit out: Text, arms: Arms) {
   }
 
   out.add(glyph.text)
+  prove @ruler.has_added(old out.bytes, out.bytes, glyph.width)
   spare = @thickness - glyph.width
   if arms.right { @add_rule(edit out, spare) } else { add_spaces(edit out, spare) }
 }
@@ -88,5 +123,10 @@ fn third(has_before: Bool, has_after: Bool) -> Size {
 }
 
 pub fn add_spaces(edit out: Text, count: Size) {
+  claim out.bytes == old out.bytes + repeated_byte(' ', count)
+  claim every ruler: Ruler { ruler.has_added(old out.bytes, out.bytes, count) } by {
+    spaces_have_width(ruler, count)
+  }
+
   for _ in 0..count { out.push(' ') }
 }

@@ -49,6 +49,11 @@ pub spec fn Ruler.has_width(self, text: [u8], width: Int) -> Bool {
   }
 }
 
+// Whether `after` is `before` with text of this width added to its end.
+pub spec fn Ruler.has_added(self, before: [u8], after: [u8], width: Int) -> Bool {
+  before.is_prefix_of(after) and @has_width(after[before.size..], width)
+}
+
 // Whether these characters follow one another in a line, and each has the width of its text.
 pub spec fn Ruler.has_measured(self, characters: [Character], line: [u8]) -> Bool {
   every at, each in characters {
@@ -220,4 +225,22 @@ pub proof fn spaces_have_width(ruler: Ruler, count: Size) {
     widths_add(ruler, repeated_byte(' ', count - 1), count - 1, " ".bytes, 1)
     prove repeated_byte(' ', count) == repeated_byte(' ', count - 1) + " ".bytes
   }
+}
+
+pub proof fn additions_add(
+  ruler: Ruler,
+  first: [u8],
+  second: [u8],
+  third: [u8],
+  some_width: Int,
+  more: Int,
+) {
+  about ruler.has_added(first, second, some_width), ruler.has_added(second, third, more)
+
+  require ruler.has_added(first, second, some_width), ruler.has_added(second, third, more)
+
+  claim ruler.has_added(first, third, some_width + more)
+
+  widths_add(ruler, second[first.size..], some_width, third[second.size..], more)
+  prove third[first.size..] == second[first.size..] + third[second.size..]
 }
