@@ -131,8 +131,18 @@ fn Table.header_rows(self) -> Size {
 
 // A title goes below its column's group, or takes the header's whole height if there's none.
 fn Table.add_header(self, edit grid: Grid, header_rows: Size, typesetter: Typesetter) {
+  proved require grid.cells.is_empty()
+  claim grid.column_count == old grid.column_count
+  claim if succeeds {
+    grid.starts_above(header_rows) and grid.is_measured(typesetter.ruler)
+  }
+
   for row in 0..header_rows {
+    invariant grid.starts_above(row) and grid.is_measured(typesetter.ruler)
+
     for at, column in @columns {
+      invariant grid.starts_above(row + 1) and grid.is_measured(typesetter.ruler)
+
       if grid.is_covered(row, at) { continue }
       (text, span) = if row == 0 and not column.group.is_empty() {
         (column.group, Span { columns: @group_size(at), align: :center })
@@ -158,8 +168,16 @@ fn title_align(align: Align) -> Align? {
 }
 
 fn Table.add_body(self, edit grid: Grid, header_rows: Size, rows: [Row], typesetter: Typesetter) {
+  proved require grid.starts_above(header_rows), grid.is_measured(typesetter.ruler)
+  claim grid.column_count == old grid.column_count
+  claim if succeeds { grid.is_measured(typesetter.ruler) }
+
   for index, row in rows {
+    invariant grid.starts_above(header_rows + index) and grid.is_measured(typesetter.ruler)
+
     for at, column in @columns {
+      invariant grid.starts_above(header_rows + index + 1) and grid.is_measured(typesetter.ruler)
+
       if grid.is_covered(header_rows + index, at) { continue }
       span = if column.span is some(span_of) { span_of(row) } else { Span {} }
       cell = typesetter.cell(column.text(row), span.align else column.align, column.overflow)

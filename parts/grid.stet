@@ -8,6 +8,10 @@ import ./widths { Need, SpanDemand }
 pub data Area { top: Size, bottom: Size, left: Size, right: Size }
   where top < bottom and left < right
 
+pub spec fn Area.covers(self, row: Int, column: Int) -> Bool {
+  @top <= row < @bottom and @left <= column < @right
+}
+
 pub data Placed { area: Area, cell: Cell }
 
 // The width that a cell needs of its columns, beyond that of the gaps between them.
@@ -32,12 +36,33 @@ pub type Grid {
   claim every placed in @cells {
     placed.area.bottom <= @row_count and placed.area.right <= @column_count
   }
+  // A place's owner is just the cell that covers it, so no two cells overlap.
+  claim @owners.size == @row_count * @column_count
+  claim every row in 0..@row_count {
+    every column in 0..@column_count {
+      is_owner(@owners.get(row * @column_count + column) else none, @cells, row, column)
+    }
+  }
+
+// Whether this is the index of the only cell that covers a place, or none if no cell does.
+pub spec fn is_owner(owner: Size?, cells: [Placed], row: Int, column: Int) -> Bool {
+  (owner else -1) < cells.size
+    and every index, placed in cells { placed.area.covers(row, column) == (owner == index) }
+}
 
 pub spec fn Grid.is_measured(self, ruler: Ruler) -> Bool {
   every placed in @cells { placed.cell.is_measured(ruler) }
 }
 
+// Whether every cell so far begins above this row.
+pub spec fn Grid.starts_above(self, row: Int) -> Bool {
+  every placed in @cells { placed.area.top < row }
+}
+
 pub fn Grid.new(row_count: Size, column_count: Size) -> Grid {
+  claim result.row_count == row_count and result.column_count == column_count
+  claim result.cells.is_empty()
+
   Grid { row_count, column_count, cells: [], owners: List.filled(row_count * column_count, none) }
 }
 
@@ -47,11 +72,22 @@ pub fn Grid.is_covered(self, row: Size, column: Size) -> Bool {
 
 // Returns the index in `cells` of the one that covers a place.
 pub fn Grid.owner(self, row: Size, column: Size) -> Size {
+  claim if row < @row_count and column < @column_count { is_owner(result, @cells, row, column) }
+
   @owners[row * @column_count + column] else panic("a finished grid has no gaps")
 }
 
 // Puts a cell at a place that isn't covered. Cells have to be added in reading order.
 pub fn Grid.add(edit self, row: Size, column: Size, rows: Int, columns: Int, take cell: Cell) {
+  proved require @starts_above(row + 1)
+  claim @row_count == old @row_count and @column_count == old @column_count
+  claim if succeeds {
+    @cells.size == old @cells.size + 1
+      and @cells[..old @cells.size] == old @cells
+      and @cells[old @cells.size].cell == old cell
+      and @cells[old @cells.size].area.top == row
+  }
+
   if rows < 1 or columns < 1 { fail SpanProblem.empty }
   if rows > @row_count - row or columns > @column_count - column { fail SpanProblem.past_edge }
   area = Area { top: row, bottom: row + rows, left: column, right: column + columns }
@@ -62,6 +98,14 @@ pub fn Grid.add(edit self, row: Size, column: Size, rows: Int, columns: Int, tak
   }
 
   for each in area.top..area.bottom {
+    invariant @owners.size == old @owners.size
+    invariant every y in 0..@row_count {
+      every x in 0..@column_count {
+        at = y * @column_count + x
+        @owners[at] == if area.covers(y, x) and y < each { @cells.size } else { (old @owners)[at] }
+      }
+    }
+
     start = each * @column_count
     @owners[start + area.left..start + area.right].fill(@cells.size)
   }
