@@ -132,7 +132,7 @@ fn Table.header_rows(self) -> Size {
 // A title goes below its column's group, or takes the header's whole height if there's none.
 fn Table.add_header(self, edit grid: Grid, header_rows: Size, typesetter: Typesetter) {
   proved require grid.cells.is_empty()
-  claim grid.column_count == old grid.column_count
+  claim grid.row_count == old grid.row_count and grid.column_count == old grid.column_count
   claim if succeeds {
     grid.starts_above(header_rows) and grid.is_measured(typesetter.ruler)
   }
@@ -169,7 +169,7 @@ fn title_align(align: Align) -> Align? {
 
 fn Table.add_body(self, edit grid: Grid, header_rows: Size, rows: [Row], typesetter: Typesetter) {
   proved require grid.starts_above(header_rows), grid.is_measured(typesetter.ruler)
-  claim grid.column_count == old grid.column_count
+  claim grid.row_count == old grid.row_count and grid.column_count == old grid.column_count
   claim if succeeds { grid.is_measured(typesetter.ruler) }
 
   for index, row in rows {

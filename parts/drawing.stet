@@ -1,11 +1,17 @@
 // Draws a grid whose cells have been fitted to its columns' widths.
 import ./borders { Arms, Pen, add_spaces }
 import ./cells { Align }
-import ./grid { Grid, Placed }
+import ./grid { Area, Grid, Placed, has_one_cell }
 
 // The rows on each side of a line of output. They're the same row for a line of text, and differ
 // for a rule. The top and the bottom of a frame have a row on one side only.
 data Band { above: Size?, below: Size? }
+
+spec fn Band.is_within(self, grid: Grid) -> Bool {
+  (@above is not none or @below is not none)
+    and (@above else 0) < grid.row_count
+    and (@below else 0) < grid.row_count
+}
 
 type Drawing {
   grid: read Grid,
@@ -14,8 +20,61 @@ type Drawing {
   first_lines: List<Size>,  // This says on which line of output each row's text begins.
 }
 
+// How far from the start of a line a boundary begins. It's the same for every line.
+spec fn place_of(boundary: Int, widths: [Size], pen: Pen) -> Int {
+  if not 0 < boundary <= widths.size { return 0 }
+  margin = if pen.border.has_frame { pen.thickness + pen.padding } else { 0 }
+  padding = if pen.border.has_frame or boundary < widths.size { pen.padding } else { 0 }
+  margin + widths[..boundary].sum() + (boundary - 1) * (pen.thickness + 2 * pen.padding) + padding
+}
+
+// Whether a line has an upright stroke or a junction, with text of just this width before it.
+spec fn has_upright_at(line: [u8], place: Int, pen: Pen) -> Bool {
+  any at in 0..=line.size {
+    pen.ruler.has_width(line[..at], place) and pen.border.is_upright(line[at..])
+  }
+}
+
+// Whether a row shows a boundary, which it does unless a span covers it or it's an unframed edge.
+spec fn shows_boundary(row: Int, boundary: Int, grid: Grid, pen: Pen) -> Bool {
+  (pen.border.has_frame or 0 < boundary < grid.column_count) and every placed in grid.cells {
+    not (placed.area.covers(row, boundary - 1) and placed.area.covers(row, boundary))
+  }
+}
+
+// Whether a line has, each in its place, the first boundaries that the rows beside it show.
+spec fn is_lined_up(
+  line: [u8],
+  count: Int,
+  band: Band,
+  grid: Grid,
+  widths: [Size],
+  pen: Pen,
+) -> Bool {
+  every boundary in 0..count {
+    if (band.above is some(above) and shows_boundary(above, boundary, grid, pen))
+        or (band.below is some(below) and shows_boundary(below, boundary, grid, pen)) {
+      has_upright_at(line, place_of(boundary, widths, pen), pen)
+    }
+  }
+}
+
 // `has_rule_above` has an item for each row.
 pub fn draw(grid: Grid, widths: [Size], has_rule_above: [Bool], pen: Pen) -> List<Text> {
+  proved require widths.size == grid.column_count > 0, grid.row_count > 0
+  proved require grid.is_measured(pen.ruler)
+  claim result.size >= grid.row_count
+
+  // Every line is equally wide.
+  claim every line in result { pen.ruler.has_width(line.bytes, pen.table_width(widths)) }
+
+  // Column boundaries line up wherever a span doesn't cover them.
+  claim if stack_rows(grid, has_rule_above, pen) returns (bands, _) {
+    result.size == bands.size and every at, line in result {
+      is_lined_up(line.bytes, widths.size + 1, bands[at], grid, widths, pen)
+    }
+  }
+
   (bands, first_lines) = stack_rows(grid, has_rule_above, pen)
   drawing = Drawing { grid, pen, widths, first_lines }
   List.filled_by(bands.size, index => drawing.line(index, bands[index]))
@@ -24,6 +83,9 @@ pub fn draw(grid: Grid, widths: [Size], has_rule_above: [Bool], pen: Pen) -> Lis
 // Returns a band for each line of output, and each row's first line. A cell that spans rows uses
 // the lines of the rules that it crosses, and if it still lacks any, its last row grows.
 fn stack_rows(grid: Grid, has_rule_above: [Bool], pen: Pen) -> (List<Band>, List<Size>) {
+  proved require grid.row_count > 0
+  claim result.0.size >= grid.row_count and every band in result.0 { band.is_within(grid) }
+
   var bands = List<Band>(), first_lines = List<Size>()
   if pen.border.has_frame { bands.push(Band { above: none, below: 0 }) }
   for row in 0..grid.row_count {
@@ -46,9 +108,20 @@ fn stack_rows(grid: Grid, has_rule_above: [Bool], pen: Pen) -> (List<Band>, List
 }
 
 fn Drawing.line(self, index: Size, band: Band) -> Text {
+  proved require @widths.size == @grid.column_count > 0, band.is_within(@grid)
+  proved require @grid.is_measured(@pen.ruler)
+  claim @pen.ruler.has_width(result.bytes, @pen.table_width(@widths))
+  claim is_lined_up(result.bytes, @widths.size + 1, band, @grid, @widths, @pen)
+
   var out = "", column = 0
   while column < @widths.size {
+    invariant column <= @widths.size and @is_between_cells(band, column)
+    invariant @pen.ruler.has_added([], out.bytes, place_of(column, @widths, @pen))
+    invariant is_lined_up(out.bytes, column, band, @grid, @widths, @pen)
+
+    spec start = column
     @add_boundary(edit out, band, column)
+    spec marked = out
     if @cell_across(band, column) is some(owner) {
       placed = @grid.cells[owner]
       @add_cell(edit out, placed, index - @first_lines[placed.area.top])
@@ -57,20 +130,64 @@ fn Drawing.line(self, index: Size, band: Band) -> Text {
       @pen.add_rule(edit out, @padding_at(column) + @widths[column] + @padding_at(column + 1))
       column += 1
     }
+
+    proof stays_lined_up(marked.bytes, out.bytes, start + 1, band, @grid, @widths, @pen)
+    prove @pen.ruler.has_added(
+      marked.bytes,
+      out.bytes,
+      place_of(column, @widths, @pen) - @end_of(start),
+    )
   }
 
   @add_boundary(edit out, band, column)
   out
 }
 
+// Whether no cell that crosses a band is on both sides of a boundary.
+spec fn Drawing.is_between_cells(self, band: Band, boundary: Int) -> Bool {
+  every placed in @grid.cells {
+    not (crosses(placed.area, band) and placed.area.left < boundary < placed.area.right)
+  }
+}
+
+spec fn Drawing.end_of(self, boundary: Int) -> Int {
+  is_drawn = @pen.border.has_frame or 0 < boundary < @widths.size
+  place_of(boundary, @widths, @pen) + if is_drawn { @pen.thickness } else { 0 }
+}
+
+spec fn crosses(area: Area, band: Band) -> Bool {
+  band.above is some(above)
+    and band.below is some(below)
+    and area.top <= above < area.bottom
+    and area.top <= below < area.bottom
+}
+
 // Returns the cell that's on both sides of a band. Where there's none, the band has a rule.
 fn Drawing.cell_across(self, band: Band, column: Size) -> Size? {
+  proved require band.is_within(@grid), column < @grid.column_count
+  claim (result else -1) < @grid.cells.size and every index, placed in @grid.cells {
+    (result == index)
+      == (crosses(placed.area, band) and placed.area.left <= column < placed.area.right)
+  }
+
+  claim @is_between_cells(
+    band,
+    if result is some(index) { @grid.cells[index].area.right } else { column + 1 },
+  )
+
   owner = @grid.owner(try band.above, column)
+  proof has_one_cell(@grid, band.above else 0, @grid.cells[owner].area.right - 1)
   if owner == @grid.owner(try band.below, column) { owner } else { none }
 }
 
 // Boundary n is to the left of column n, and the last is to the right of the last column.
 fn Drawing.add_boundary(self, edit out: Text, band: Band, boundary: Size) {
+  proved require boundary <= @widths.size == @grid.column_count, band.is_within(@grid)
+  proved require @pen.ruler.has_added([], out.bytes, place_of(boundary, @widths, @pen))
+  proved require is_lined_up(out.bytes, boundary, band, @grid, @widths, @pen)
+  claim @pen.ruler.has_added([], out.bytes, @end_of(boundary))
+  claim is_lined_up(out.bytes, boundary + 1, band, @grid, @widths, @pen)
+
   if @is_open_edge(boundary) { return }
   @pen.add_boundary(edit out, Arms {
     up: band.above is some(row) and @parts_cells(row, boundary),
@@ -78,9 +195,15 @@ fn Drawing.add_boundary(self, edit out: Text, band: Band, boundary: Size) {
     left: boundary > 0 and @cell_across(band, boundary - 1) is none,
     right: boundary < @widths.size and @cell_across(band, boundary) is none,
   })
+
+  proof stays_lined_up(old out.bytes, out.bytes, boundary, band, @grid, @widths, @pen)
+  prove @pen.ruler.has_width(out.bytes[..old out.size], place_of(boundary, @widths, @pen))
 }
 
 fn Drawing.parts_cells(self, row: Size, boundary: Size) -> Bool {
+  proved require row < @grid.row_count, boundary <= @widths.size == @grid.column_count
+  claim if shows_boundary(row, boundary, @grid, @pen) { result }
+
   @is_edge(boundary) or @grid.owner(row, boundary - 1) != @grid.owner(row, boundary)
 }
 
@@ -96,6 +219,13 @@ fn Drawing.padding_at(self, boundary: Size) -> Size {
 
 // Adds one of a cell's lines, or a blank once it has no more, with the padding on each side.
 fn Drawing.add_cell(self, edit out: Text, placed: Placed, index: Size) {
+  proved require placed.cell.is_measured(@pen.ruler), placed.area.right <= @widths.size
+  claim @pen.ruler.has_added(
+    old out.bytes,
+    out.bytes,
+    place_of(placed.area.right, @widths, @pen) - @end_of(placed.area.left),
+  )
+
   Placed { area, cell } = placed
   width = area.width(@widths, @pen.gap())
   add_spaces(edit out, @padding_at(area.left))
@@ -103,7 +233,9 @@ fn Drawing.add_cell(self, edit out: Text, placed: Placed, index: Size) {
     spare: Size = width - line.width
     before = spaces_before(cell.align, spare)
     add_spaces(edit out, before)
+    spec indented = out
     out.add(line.text)
+    prove @pen.ruler.has_added(indented.bytes, out.bytes, line.width)
     add_spaces(edit out, spare - before)
   } else {
     add_spaces(edit out, width)
@@ -117,5 +249,35 @@ fn spaces_before(align: Align, spare: Size) -> Size {
     :left => 0
     :center => spare / 2
     :right | :decimal => spare  // Numbers have already been padded to line up from the right.
+  }
+}
+
+proof fn stays_lined_up(
+  start: [u8],
+  line: [u8],
+  count: Int,
+  band: Band,
+  grid: Grid,
+  widths: [Size],
+  pen: Pen,
+) {
+  require start.is_prefix_of(line), is_lined_up(start, count, band, grid, widths, pen)
+  claim is_lined_up(line, count, band, grid, widths, pen)
+
+  prove every boundary in 0..count {
+    place = place_of(boundary, widths, pen)
+    if has_upright_at(start, place, pen) { has_upright_at(line, place, pen) }
+  } by {
+    stays_upright(start, line, place_of(boundary, widths, pen), pen)
+  }
+}
+
+proof fn stays_upright(start: [u8], line: [u8], place: Int, pen: Pen) {
+  require start.is_prefix_of(line)
+  claim if has_upright_at(start, place, pen) { has_upright_at(line, place, pen) }
+
+  prove every at in 0..=start.size {
+    line[..at] == start[..at]
+      and if pen.border.is_upright(start[at..]) { pen.border.is_upright(line[at..]) }
   }
 }

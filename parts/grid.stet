@@ -119,6 +119,7 @@ data Number { cell: Size, line: Size, tail: Size }
 // Pads numbers so that their marks line up when they're aligned right. A number lines up with
 // those that cover the same columns. `marks` has each column's decimal mark.
 pub fn Grid.align_decimals(edit self, marks: [Char], ruler: Ruler) {
+  claim @row_count == old @row_count and @column_count == old @column_count
   claim if (old self).is_measured(ruler) { @is_measured(ruler) }
 
   var groups = Map<(Size, Size), List<Number>>()
@@ -214,6 +215,7 @@ pub fn Grid.span_demands(self, gap: Size) -> List<SpanDemand> {
 }
 
 pub fn Grid.fit(edit self, widths: [Size], gap: Size, typesetter: Typesetter) {
+  claim @row_count == old @row_count and @column_count == old @column_count
   claim if succeeds and (old self).is_measured(typesetter.ruler) { @is_measured(typesetter.ruler) }
 
   for edit placed in @cells {
@@ -229,3 +231,14 @@ pub fn Area.width(self, widths: [Size], gap: Size) -> Size {
 fn Area.is_one_column(self) -> Bool { @right == @left + 1 }
 
 fn Area.gaps_width(self, gap: Size) -> Size { (@right - @left - 1) * gap }
+
+pub proof fn has_one_cell(grid: Grid, row: Int, column: Int) {
+  require 0 <= row < grid.row_count, 0 <= column < grid.column_count
+  claim every index, placed in grid.cells {
+    every other_index, other in grid.cells {
+      if placed.area.covers(row, column) and other.area.covers(row, column) { index == other_index }
+    }
+  }
+
+  prove is_owner(grid.owners[row * grid.column_count + column], grid.cells, row, column)
+}
