@@ -107,8 +107,35 @@ pub data Table<Row> {
 // The built-in measure. Chinese, Japanese, Korean and emoji are 2 wide, and combining marks add 0.
 pub fn display_width(text: Str) -> Int { unicode.display_width(text) }
 
+// A width in a claim, where it needn't fit in 64 bits.
+spec data Extent { width: Int }
+
+spec fn Table.allows(self, width: Int) -> Bool {
+  if @max_width is some(limit) { width == limit or (width < limit and not @should_fill) }
+}
+
+// Whether the lines all have one width under the table's measure, and the table allows that width.
+spec fn Table.is_even(self, lines: [Text]) -> Bool {
+  any ruler: Ruler {
+    identical(ruler.measure, @measure) and any extent: Extent {
+      @allows(extent.width) and every line in lines { ruler.has_width(line.bytes, extent.width) }
+    }
+  }
+}
+
 // Returns the table's lines, without line endings. A table with no cells has none.
 pub fn Table.render(self, rows: [Row]) -> List<Text> fails TooNarrow | BadSpan | BadMeasure {
+  // Every line is equally wide under the user's measure, and no wider than the user allowed.
+  claim if succeeds and not result.is_empty() { @is_even(result) }
+
+  // The lines are just as they were drawn, and `draw` claims that their boundaries line up.
+  claim if succeeds and not result.is_empty() {
+    any drawing.draw(_, _, _, _) returned lines { lines == result }
+  }
+
+  claim if succeeds and not @columns.is_empty() { result.size >= rows.size }
+  claim if fails TooNarrow { needed, available } { @max_width == available and available < needed }
+
   header_rows = @header_rows()
   if @columns.is_empty() or header_rows + rows.size == 0 { return [] }
 
@@ -121,7 +148,15 @@ pub fn Table.render(self, rows: [Row]) -> List<Text> fails TooNarrow | BadSpan |
   pen = Pen(@border, @padding, typesetter.ruler)
   column_widths = @negotiate_widths(grid, pen)
   grid.fit(column_widths, pen.gap(), typesetter)
-  drawing.draw(grid, column_widths, @rules(header_rows, rows), pen)
+  lines = drawing.draw(grid, column_widths, @rules(header_rows, rows), pen)
+  proof @evenly_wide(lines, typesetter.ruler, Extent { width: pen.table_width(column_widths) })
+  lines
+}
+
+proof fn Table.evenly_wide(self, lines: [Text], ruler: Ruler, extent: Extent) {
+  require identical(ruler.measure, @measure), @allows(extent.width)
+  require every line in lines { ruler.has_width(line.bytes, extent.width) }
+  claim @is_even(lines)
 }
 
 fn Table.header_rows(self) -> Size {

@@ -25,7 +25,7 @@ pub data Character {
 }
 
 // A measure, with its answers for printable ASCII worked out beforehand.
-pub type Ruler { measure: fn(Str) -> Int, ascii_widths: List<Int> }
+pub type Ruler { pub readonly measure: fn(Str) -> Int, ascii_widths: List<Int> }
   claim answer(@measure, " ") == 1
   claim every at, width in @ascii_widths {
     at < 95 and answer(@measure, "{Char(u8(at + 32))}") == width
