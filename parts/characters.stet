@@ -90,6 +90,10 @@ pub fn Ruler.width(self, line: Str) -> Size {
 
 pub fn Ruler.characters(self, line: Str) -> List<Character> {
   claim if succeeds { @has_measured(result, line.bytes) }
+  claim if succeeds {
+    (result.first()?.start else 0) == 0 and (result.last()?.end else 0) == line.size
+  }
+
   claim if succeeds { @has_width(line.bytes, result.sum(each => each.width)) }
 
   var characters = List<Character>(), start = 0, previous = ' '

@@ -12,6 +12,11 @@ data Run { start: Size, end: Size }
 
 spec fn width_of(characters: [Character]) -> Int { characters.sum(each => each.width) }
 
+spec fn text_of(line: [u8], characters: [Character]) -> [u8] {
+  last = characters.last() else return []
+  line.slice(characters[0].start, last.end) else []
+}
+
 spec fn only_spaces(characters: [Character], start: Int, end: Int) -> Bool {
   every at in max(start, 0)..min(end, characters.size) { characters[at].is_space }
 }
@@ -115,6 +120,14 @@ fn wrap_runs(characters: [Character], width: Size) -> List<Run> {
 // The characters are the line's, here and in `truncate`.
 pub fn wrap(line: Str, characters: [Character], width: Size) -> List<Line> {
   require are_within(characters, line), widest_character(characters) <= width
+
+  // Each line is just the text of its run, from the start of one character to the end of another.
+  claim if wrap_runs(characters, width) returns runs {
+    result.size == runs.size and every at, run in runs {
+      result[at].text.bytes == text_of(line.bytes, characters[run.start..run.end])
+    }
+  }
+
   claim every ruler: Ruler {
     if ruler.has_measured(characters, line.bytes) {
       every part in result { part.is_measured(ruler) }
@@ -128,6 +141,15 @@ pub fn wrap(line: Str, characters: [Character], width: Size) -> List<Line> {
 pub fn truncate(line: Str, characters: [Character], width: Size, ellipsis: Line) -> Line {
   require are_within(characters, line), ellipsis.width <= width
   claim result.width <= width and result.text.ends_with(ellipsis.text)
+
+  // It keeps the first characters, and the next one that isn't a space wouldn't have fitted.
+  claim any count in 0..=characters.size {
+    result.text.bytes == text_of(line.bytes, characters[..count]) + ellipsis.text.bytes
+      and every at in count..characters.size {
+        characters[at].is_space or width_of(characters[..at + 1]) + ellipsis.width > width
+      }
+  }
+
   claim every ruler: Ruler {
     if ruler.has_measured(characters, line.bytes) and ellipsis.is_measured(ruler) {
       result.is_measured(ruler)
@@ -153,6 +175,7 @@ fn are_within(characters: [Character], line: Str) -> Bool {
 
 fn line_of(line: Str, characters: [Character]) -> Line {
   claim result.width == width_of(characters)
+  claim result.text.bytes == text_of(line.bytes, characters)
   claim every ruler: Ruler {
     if ruler.has_measured(characters, line.bytes) { result.is_measured(ruler) }
   }

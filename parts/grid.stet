@@ -150,7 +150,7 @@ pub spec fn Grid.fits_in(self, widths: [Size], gap: Int) -> Bool {
 pub spec fn Grid.may_widen(self, column: Int, width: Int) -> Bool {
   any placed in @cells {
     placed.area.left <= column < placed.area.right
-      and (not placed.area.is_one_column() or placed.cell.need.least >= width)
+      and (placed.area.right > placed.area.left + 1 or placed.cell.need.least >= width)
   }
 }
 
