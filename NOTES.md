@@ -24,6 +24,6 @@
 - Text starts at the top of its cell. Centering puts an odd space on the right.
 - A spanning cell takes its overflow and decimal mark from its first column. Its numbers line up with those that span the same columns.
 - If all of a span's columns have a `preferred_width`, or there's too little room for whole words, what it lacks of its minimum goes to its last column.
-- Where a wide horizontal stroke can't fill a rule exactly, hyphens make up the rest.
+- Where a wide horizontal stroke can't fill a rule exactly, hyphens make up the rest, or spaces if the measure doesn't make a hyphen 1 wide.
 - A measure has to give usable widths for the style's glyphs and the ellipsis, even those that a table doesn't draw.
 - A table with no columns, or with neither rows nor a header, has no lines and is never refused.

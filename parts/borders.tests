@@ -35,6 +35,16 @@ test "a wide stroke is made up to an odd width with a hyphen" {
   expect rule(Pen(:single, 1, Ruler(uneven(_, 2, 2))), 5) == "──-"
 }
 
+fn wide_strokes(character: Str) -> Int {
+  if character is "─" | "-" { 2 } else { 1 }
+}
+
+test "a space makes up the width if the hyphen is wide too" {
+  ruler = Ruler(wide_strokes)
+  expect rule(Pen(:single, 1, ruler), 5) == "── "
+  expect rule(Pen(:ascii, 1, ruler), 5) == "-- "
+}
+
 test "rules and boundaries keep their widths however the glyphs measure" (arms: Arms, width: u8) {
   ruler = Ruler(uneven(_, each(0..4), each(0..4)))
   pen = Pen(each(Border.all), 1, ruler)

@@ -1,4 +1,4 @@
-import texttable { BadMeasure, Border, Column, Table, TooNarrow }
+import texttable { BadMeasure, BadSpan, Border, Column, SpanProblem, Table, TooNarrow }
 import ./helpers { Texts, titled }
 
 data Fruit { name: Text, count: Int }
@@ -167,4 +167,19 @@ test "a letter and its vowel sign can each have the largest width that a measure
 test "a character too wide for the table is refused before it can be wrapped" {
   sheet = Table { ..titled([""]), border: :blank, max_width: 1 }
   expect sheet.render([["a😀"]]) fails TooNarrow { needed: 2, available: 1 }
+}
+
+test "each refusal says what's wrong" {
+  expect "{TooNarrow { needed: 19, available: 18 }}"
+    == "the table needs a width of 19, and has only 18"
+  expect "{BadMeasure { character: "é", width: -1 }}"
+    == `the measure gives "é" the unusable width -1`
+  expect [SpanProblem.empty, :past_edge, :overlap].map(
+    problem => "{BadSpan { row: 1, column: 2, problem }}"
+  )
+    == [
+      "the span at row 1, column 2 covers no cells",
+      "the span at row 1, column 2 reaches past the table's edge",
+      "the span at row 1, column 2 overlaps another",
+    ]
 }
