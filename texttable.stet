@@ -173,8 +173,6 @@ fn Table.add_header(self, edit grid: Grid, header_rows: Size, typesetter: Typese
   }
 
   for row in 0..header_rows {
-    invariant grid.starts_above(row) and grid.is_measured(typesetter.ruler)
-
     for at, column in @columns {
       invariant grid.starts_above(row + 1) and grid.is_measured(typesetter.ruler)
 
@@ -208,8 +206,6 @@ fn Table.add_body(self, edit grid: Grid, header_rows: Size, rows: [Row], typeset
   claim if succeeds { grid.is_measured(typesetter.ruler) }
 
   for index, row in rows {
-    invariant grid.starts_above(header_rows + index) and grid.is_measured(typesetter.ruler)
-
     for at, column in @columns {
       invariant grid.starts_above(header_rows + index + 1) and grid.is_measured(typesetter.ruler)
 

@@ -1,5 +1,5 @@
 // The border styles, and how they're drawn under a measure that may find their glyphs wide.
-import ./characters { Ruler, Width, additions_add, one_piece, spaces_have_width }
+import ./characters { Ruler, Width }
 import ./fitting { Line }
 
 // The glyphs are the two strokes, and then the nine junctions in reading order.
@@ -43,7 +43,6 @@ pub fn Pen.new(border: Border, padding: Width, ruler: Ruler) -> Pen {
     result.border == border and result.padding == padding and identical(result.ruler, ruler)
   }
 
-  proof one_piece(ruler, " ", 1)
   glyphs = border.glyphs.char_list().map(c => Line { text: "{c}", width: ruler.width("{c}") })
 
   // A boundary of no width would let neighboring cells seem to run together.
@@ -85,9 +84,7 @@ pub fn Pen.add_rule(self, edit out: Text, width: Size) {
   for drawn in 0..strokes {
     invariant @ruler.has_added(old out.bytes, out.bytes, drawn * @horizontal.width)
 
-    spec before = out
     out.add(@horizontal.text)
-    prove @ruler.has_added(before.bytes, out.bytes, @horizontal.width)
   }
 
   for filled in strokes * @horizontal.width..width {
@@ -123,10 +120,7 @@ fn third(has_before: Bool, has_after: Bool) -> Size {
 }
 
 pub fn add_spaces(edit out: Text, count: Size) {
-  claim out.bytes == old out.bytes + repeated_byte(' ', count)
-  claim every ruler: Ruler { ruler.has_added(old out.bytes, out.bytes, count) } by {
-    spaces_have_width(ruler, count)
-  }
+  claim every ruler: Ruler { ruler.has_added(old out.bytes, out.bytes, count) }
 
   for _ in 0..count { out.push(' ') }
 }

@@ -102,17 +102,13 @@ pub fn Ruler.characters(self, line: Str) -> List<Character> {
     invariant start <= line.size and _rest.rest == line.bytes[start..]
     invariant start == if characters.size == 0 { 0 } else { characters[characters.size - 1].end }
     invariant characters.size == 0 or characters[0].start == 0
-    invariant @has_measured(characters, line.bytes)
 
     end = start + grapheme.size
     width = @grapheme_width(grapheme)
     first = first_char(grapheme)
-    prove grapheme.bytes == line.bytes[start..end]
-    proof one_piece(self, grapheme, width)
 
     // Unicode makes a few vowel signs, as in Burmese, graphemes of their own.
     if is_spacing_mark(first) and edit characters.last() is some(base) {
-      proof widths_add(self, line.bytes[base.start..start], base.width, grapheme.bytes, width)
       base = Character { ..base, end, width: base.width + width, is_space: false }
     } else {
       is_space = grapheme.size == first.utf8_size() and is_breaking_space(first)
@@ -163,11 +159,7 @@ fn is_opening(c: Char) -> Bool {
   unicode.category(c) is :open_punctuation | :initial_punctuation
 }
 
-pub proof fn one_piece(ruler: Ruler, piece: Str, width: Int) {
-  require piece.size > 0, answer(ruler.measure, piece) == width
-  claim ruler.has_width(piece.bytes, width)
-}
-
+// Joining two texts adds their widths.
 pub proof fn widths_add(
   ruler: Ruler,
   first: [u8],
@@ -193,12 +185,11 @@ pub proof fn widths_add(
         and answer(ruler.measure, piece) is some(last)
         and ruler.has_width(second[..rest], second_width - last) {
       widths_add(ruler, first, first_width, second[..rest], second_width - last)
-      prove (first + second)[..first.size + rest] == first + second[..rest]
-      prove (first + second)[first.size + rest..] == second[rest..]
     }
   }
 }
 
+// The text from the first of some characters to the last is as wide as they are together.
 pub proof fn run_has_width(ruler: Ruler, characters: [Character], line: [u8]) {
   require characters.size > 0, ruler.has_measured(characters, line)
   claim characters[0].start <= characters[characters.size - 1].end
@@ -223,28 +214,23 @@ pub proof fn run_has_width(ruler: Ruler, characters: [Character], line: [u8]) {
 pub proof fn spaces_have_width(ruler: Ruler, count: Size) {
   claim ruler.has_width(repeated_byte(' ', count), count)
 
-  if count > 0 {
-    spaces_have_width(ruler, count - 1)
-    one_piece(ruler, " ", 1)
-    widths_add(ruler, repeated_byte(' ', count - 1), count - 1, " ".bytes, 1)
-    prove repeated_byte(' ', count) == repeated_byte(' ', count - 1) + " ".bytes
-  }
+  if count > 0 { spaces_have_width(ruler, count - 1) }
 }
 
+// Drawing adds text to a line bit by bit, and the prover applies this to each two steps in a row.
 pub proof fn additions_add(
   ruler: Ruler,
   first: [u8],
   second: [u8],
   third: [u8],
-  some_width: Int,
+  added: Int,
   more: Int,
 ) {
-  about ruler.has_added(first, second, some_width), ruler.has_added(second, third, more)
+  about ruler.has_added(first, second, added), ruler.has_added(second, third, more)
 
-  require ruler.has_added(first, second, some_width), ruler.has_added(second, third, more)
+  require ruler.has_added(first, second, added), ruler.has_added(second, third, more)
 
-  claim ruler.has_added(first, third, some_width + more)
+  claim ruler.has_added(first, third, added + more)
 
-  widths_add(ruler, second[first.size..], some_width, third[second.size..], more)
-  prove third[first.size..] == second[first.size..] + third[second.size..]
+  widths_add(ruler, second[first.size..], added, third[second.size..], more)
 }

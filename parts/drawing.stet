@@ -7,6 +7,7 @@ import ./grid { Area, Grid, Placed, has_one_cell }
 // for a rule. The top and the bottom of a frame have a row on one side only.
 data Band { above: Size?, below: Size? }
 
+// Whether a band has a row on at least one side, and its rows are the grid's.
 spec fn Band.is_within(self, grid: Grid) -> Bool {
   (@above is not none or @below is not none)
     and (@above else 0) < grid.row_count
@@ -119,9 +120,7 @@ fn Drawing.line(self, index: Size, band: Band) -> Text {
     invariant @pen.ruler.has_added([], out.bytes, place_of(column, @widths, @pen))
     invariant is_lined_up(out.bytes, column, band, @grid, @widths, @pen)
 
-    spec start = column
     @add_boundary(edit out, band, column)
-    spec marked = out
     if @cell_across(band, column) is some(owner) {
       placed = @grid.cells[owner]
       @add_cell(edit out, placed, index - @first_lines[placed.area.top])
@@ -130,13 +129,6 @@ fn Drawing.line(self, index: Size, band: Band) -> Text {
       @pen.add_rule(edit out, @padding_at(column) + @widths[column] + @padding_at(column + 1))
       column += 1
     }
-
-    proof stays_lined_up(marked.bytes, out.bytes, start + 1, band, @grid, @widths, @pen)
-    prove @pen.ruler.has_added(
-      marked.bytes,
-      out.bytes,
-      place_of(column, @widths, @pen) - @end_of(start),
-    )
   }
 
   @add_boundary(edit out, band, column)
@@ -150,11 +142,13 @@ spec fn Drawing.is_between_cells(self, band: Band, boundary: Int) -> Bool {
   }
 }
 
+// How far from the start of a line a boundary ends.
 spec fn Drawing.end_of(self, boundary: Int) -> Int {
   is_drawn = @pen.border.has_frame or 0 < boundary < @widths.size
   place_of(boundary, @widths, @pen) + if is_drawn { @pen.thickness } else { 0 }
 }
 
+// Whether an area has the rows on both sides of a band.
 spec fn crosses(area: Area, band: Band) -> Bool {
   band.above is some(above)
     and band.below is some(below)
@@ -195,9 +189,6 @@ fn Drawing.add_boundary(self, edit out: Text, band: Band, boundary: Size) {
     left: boundary > 0 and @cell_across(band, boundary - 1) is none,
     right: boundary < @widths.size and @cell_across(band, boundary) is none,
   })
-
-  proof stays_lined_up(old out.bytes, out.bytes, boundary, band, @grid, @widths, @pen)
-  prove @pen.ruler.has_width(out.bytes[..old out.size], place_of(boundary, @widths, @pen))
 }
 
 fn Drawing.parts_cells(self, row: Size, boundary: Size) -> Bool {
@@ -249,35 +240,5 @@ fn spaces_before(align: Align, spare: Size) -> Size {
     :left => 0
     :center => spare / 2
     :right | :decimal => spare  // Numbers have already been padded to line up from the right.
-  }
-}
-
-proof fn stays_lined_up(
-  start: [u8],
-  line: [u8],
-  count: Int,
-  band: Band,
-  grid: Grid,
-  widths: [Size],
-  pen: Pen,
-) {
-  require start.is_prefix_of(line), is_lined_up(start, count, band, grid, widths, pen)
-  claim is_lined_up(line, count, band, grid, widths, pen)
-
-  prove every boundary in 0..count {
-    place = place_of(boundary, widths, pen)
-    if has_upright_at(start, place, pen) { has_upright_at(line, place, pen) }
-  } by {
-    stays_upright(start, line, place_of(boundary, widths, pen), pen)
-  }
-}
-
-proof fn stays_upright(start: [u8], line: [u8], place: Int, pen: Pen) {
-  require start.is_prefix_of(line)
-  claim if has_upright_at(start, place, pen) { has_upright_at(line, place, pen) }
-
-  prove every at in 0..=start.size {
-    line[..at] == start[..at]
-      and if pen.border.is_upright(start[at..]) { pen.border.is_upright(line[at..]) }
   }
 }

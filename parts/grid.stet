@@ -98,7 +98,6 @@ pub fn Grid.add(edit self, row: Size, column: Size, rows: Int, columns: Int, tak
   }
 
   for each in area.top..area.bottom {
-    invariant @owners.size == old @owners.size
     invariant every y in 0..@row_count {
       every x in 0..@column_count {
         at = y * @column_count + x
@@ -232,6 +231,7 @@ fn Area.is_one_column(self) -> Bool { @right == @left + 1 }
 
 fn Area.gaps_width(self, gap: Size) -> Size { (@right - @left - 1) * gap }
 
+// No two cells cover the same place.
 pub proof fn has_one_cell(grid: Grid, row: Int, column: Int) {
   require 0 <= row < grid.row_count, 0 <= column < grid.column_count
   claim every index, placed in grid.cells {
@@ -239,6 +239,4 @@ pub proof fn has_one_cell(grid: Grid, row: Int, column: Int) {
       if placed.area.covers(row, column) and other.area.covers(row, column) { index == other_index }
     }
   }
-
-  prove is_owner(grid.owners[row * grid.column_count + column], grid.cells, row, column)
 }

@@ -48,6 +48,7 @@ spec fn holds(widths: [Size], span: SpanDemand) -> Bool {
   span.end <= widths.size and widths[span.start..span.end].sum() >= span.need.least
 }
 
+// A column's preference, or its minimum if that's more.
 spec fn Demand.wish(self) -> Int { max(max(@minimum, @need.least), @preferred else @need.full) }
 
 spec fn is_spanned(at: Int, spans: [SpanDemand]) -> Bool {
