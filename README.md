@@ -91,10 +91,20 @@ fn east_asian(character: Str) -> Int {
 **Size.** A million rows of four wrapped or truncated columns took about 5 seconds and 1.3 GB.
 
 ## What's proved and what's tested
-These are proved, given each character's width and what each cell needs:
-- The negotiated widths meet every column's and span's minimum. With the borders, they add up to no more than `max_width`, and to exactly that with `should_fill`.
-- A table is refused as too narrow just when no widths could meet those minimums, and the width that it reports is the least at which some do.
-- Wrapping puts each character, in order, on exactly one line, except for spaces that it drops, and every such line fits its width.
-- What truncation keeps leaves room for the ellipsis, and the line ends with that.
+These are proved for any measure, of every call that returns or is refused:
+- **The lines that `render` returns are equally wide.** They're within `max_width`, and exactly that wide with `should_fill`.
+- **Column boundaries line up.** Wherever no span covers a boundary, each line has an upright stroke or a junction there, with the same width of text before it.
+- Every column gets its `min_width`, and every cell the least that it needs, counting the gaps that it spans. That's its widest character other than a space if it wraps, or the narrower of its text and the ellipsis if it's truncated, and in a decimal cell also each number as it's padded.
+- A table is refused as too narrow just when no widths could do that, and the width that it reports is the least at which some do.
+- A column is narrower than its preference only if the table takes all of `max_width`. It's wider than its `preferred_width` only to meet a minimum, to fill the table or under a span.
+- A line that fits its cell is never wrapped or truncated.
+- Wrapping a line puts each character, in order, on exactly one line, except for spaces that it drops, and every such line fits. Truncating one keeps as many whole characters as leave room for the ellipsis, less any spaces at their end, and adds the ellipsis.
+- No two cells overlap.
 
-The rest is only tested: splitting text into characters with their accents, measuring them, working out what cells and borders need, copying the kept characters into lines, weights and preferences, decimal alignment, placing spans, and drawing. So that **the finished lines are equally wide and their boundaries line up** is tested and not proved. Those tests generate tables of awkward text under four measures, and read the output back.
+Where the proofs stop:
+- To a proof, a line's width is the sum of what your measure gave for the pieces that it was built from. That each piece is a character with its accents, and that none joins its neighbor in the finished line, is only tested. So are the built-in measure, and which characters count as spaces.
+- They take the cells as they've been placed. That each is where its `Span` or its group says, with its column's text and settings, is only tested, and so is when `BadSpan` and `BadMeasure` are reported.
+- They don't say that a cell's fitted lines are all drawn, in order and aligned, or which junction is drawn. Those are only tested, as are line breaks and controls in the text, where a wrapped line breaks, weights, rules above rows, and lining up decimal marks.
+- They don't rule out a panic. That a line's graphemes make up all of it, and that each line fits its cell as it's drawn, are checked on every call.
+
+The tests generate tables of awkward text, with spans, groups and rules, in all seven border styles and under four measures. They read the output back, and compare it with a separate model of the least width, the preferences and each cell's text.
