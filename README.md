@@ -105,6 +105,6 @@ Where the proofs stop:
 - To a proof, a line's width is the sum of what your measure gave for the pieces that it was built from. That each piece is a character with its accents, and that none joins its neighbor in the finished line, is only tested. So are the built-in measure, and which characters count as spaces.
 - They take the cells as they've been placed. That each is where its `Span` or its group says, with its column's text and settings, is only tested, and so is when `BadSpan` and `BadMeasure` are reported.
 - They don't say that a cell's fitted lines are all drawn, in order and aligned, or which junction is drawn. Those are only tested, as are line breaks and controls in the text, where a wrapped line breaks, weights, rules above rows, and lining up decimal marks.
-- They don't rule out a panic. That a line's graphemes make up all of it, and that each line fits its cell as it's drawn, are checked on every call.
+- They don't rule out a panic. That a line's graphemes make up all of it, that cells are placed from the top down, and that each line fits its cell as it's drawn, are checked on every call.
 
-The tests generate tables of awkward text, with spans, groups and rules, in all seven border styles and under four measures. They read the output back, and compare it with a separate model of the least width, the preferences and each cell's text.
+The tests generate tables of awkward text, with spans, groups and rules, in all seven border styles and under four measures. They read the output back, and compare it with a separate model of the least width, the preferences and each cell's text. A script builds the example above in a project of its own.

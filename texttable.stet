@@ -133,6 +133,7 @@ pub fn Table.render(self, rows: [Row]) -> List<Text> fails TooNarrow | BadSpan |
     any drawing.draw(_, _, _, _) returned lines { lines == result }
   }
 
+  claim before drawing.draw(grid, _, _, pen) { grid.is_measured(pen.ruler) }
   claim if succeeds and not @columns.is_empty() { result.size >= rows.size }
   claim if fails TooNarrow { needed, available } { @max_width == available and available < needed }
 
@@ -148,6 +149,7 @@ pub fn Table.render(self, rows: [Row]) -> List<Text> fails TooNarrow | BadSpan |
   pen = Pen(@border, @padding, typesetter.ruler)
   column_widths = @negotiate_widths(grid, pen)
   grid.fit(column_widths, pen.gap(), typesetter)
+  prove grid.is_measured(typesetter.ruler) and identical(pen.ruler, typesetter.ruler)
   lines = drawing.draw(grid, column_widths, @rules(header_rows, rows), pen)
   proof @evenly_wide(lines, typesetter.ruler, Extent { width: pen.table_width(column_widths) })
   lines
@@ -166,16 +168,13 @@ fn Table.header_rows(self) -> Size {
 
 // A title goes below its column's group, or takes the header's whole height if there's none.
 fn Table.add_header(self, edit grid: Grid, header_rows: Size, typesetter: Typesetter) {
-  proved require grid.cells.is_empty()
   claim grid.row_count == old grid.row_count and grid.column_count == old grid.column_count
-  claim if succeeds {
-    grid.starts_above(header_rows) and grid.is_measured(typesetter.ruler)
+  claim if succeeds and (old grid).is_measured(typesetter.ruler) {
+    grid.is_measured(typesetter.ruler)
   }
 
   for row in 0..header_rows {
     for at, column in @columns {
-      invariant grid.starts_above(row + 1) and grid.is_measured(typesetter.ruler)
-
       if grid.is_covered(row, at) { continue }
       (text, span) = if row == 0 and not column.group.is_empty() {
         (column.group, Span { columns: @group_size(at), align: :center })
@@ -201,14 +200,13 @@ fn title_align(align: Align) -> Align? {
 }
 
 fn Table.add_body(self, edit grid: Grid, header_rows: Size, rows: [Row], typesetter: Typesetter) {
-  proved require grid.starts_above(header_rows), grid.is_measured(typesetter.ruler)
   claim grid.row_count == old grid.row_count and grid.column_count == old grid.column_count
-  claim if succeeds { grid.is_measured(typesetter.ruler) }
+  claim if succeeds and (old grid).is_measured(typesetter.ruler) {
+    grid.is_measured(typesetter.ruler)
+  }
 
   for index, row in rows {
     for at, column in @columns {
-      invariant grid.starts_above(header_rows + index + 1) and grid.is_measured(typesetter.ruler)
-
       if grid.is_covered(header_rows + index, at) { continue }
       span = if column.span is some(span_of) { span_of(row) } else { Span {} }
       cell = typesetter.cell(column.text(row), span.align else column.align, column.overflow)
@@ -237,7 +235,7 @@ spec fn Table.can_use(self, widths: [Size], grid: Grid, pen: Pen) -> Bool {
 }
 
 fn Table.negotiate_widths(self, grid: Grid, pen: Pen) -> List<Size> {
-  proved require grid.column_count == @columns.size > 0
+  require grid.column_count == @columns.size > 0
   claim if succeeds { @can_use(result, grid, pen) }
   claim if succeeds and @max_width is some(limit) {
     used = pen.table_width(result)

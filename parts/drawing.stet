@@ -62,15 +62,18 @@ spec fn is_lined_up(
 
 // `has_rule_above` has an item for each row.
 pub fn draw(grid: Grid, widths: [Size], has_rule_above: [Bool], pen: Pen) -> List<Text> {
-  proved require widths.size == grid.column_count > 0, grid.row_count > 0
-  proved require grid.is_measured(pen.ruler)
+  require widths.size == grid.column_count > 0, grid.row_count > 0
+  spec is_measured = grid.is_measured(pen.ruler)
+
   claim result.size >= grid.row_count
 
   // Every line is equally wide.
-  claim every line in result { pen.ruler.has_width(line.bytes, pen.table_width(widths)) }
+  claim if is_measured {
+    every line in result { pen.ruler.has_width(line.bytes, pen.table_width(widths)) }
+  }
 
   // Column boundaries line up wherever a span doesn't cover them.
-  claim if stack_rows(grid, has_rule_above, pen) returns (bands, _) {
+  claim if is_measured and stack_rows(grid, has_rule_above, pen) returns (bands, _) {
     result.size == bands.size and every at, line in result {
       is_lined_up(line.bytes, widths.size + 1, bands[at], grid, widths, pen)
     }
@@ -84,7 +87,7 @@ pub fn draw(grid: Grid, widths: [Size], has_rule_above: [Bool], pen: Pen) -> Lis
 // Returns a band for each line of output, and each row's first line. A cell that spans rows uses
 // the lines of the rules that it crosses, and if it still lacks any, its last row grows.
 fn stack_rows(grid: Grid, has_rule_above: [Bool], pen: Pen) -> (List<Band>, List<Size>) {
-  proved require grid.row_count > 0
+  require grid.row_count > 0
   claim result.0.size >= grid.row_count and every band in result.0 { band.is_within(grid) }
 
   var bands = List<Band>(), first_lines = List<Size>()
@@ -108,17 +111,32 @@ fn stack_rows(grid: Grid, has_rule_above: [Bool], pen: Pen) -> (List<Band>, List
   (bands, first_lines)
 }
 
+// Whether there's a width for each column, the cells' lines are measured, and the band is the
+// grid's.
+spec fn Drawing.is_ready(self, band: Band) -> Bool {
+  @widths.size == @grid.column_count > 0 and @grid.is_measured(@pen.ruler) and band.is_within(@grid)
+}
+
+// Whether a line has got just as far as a boundary, and has those before that in their places.
+spec fn Drawing.has_reached(self, line: [u8], band: Band, boundary: Int) -> Bool {
+  boundary <= @widths.size
+    and @pen.ruler.has_added([], line, place_of(boundary, @widths, @pen))
+    and is_lined_up(line, boundary, band, @grid, @widths, @pen)
+}
+
 fn Drawing.line(self, index: Size, band: Band) -> Text {
-  proved require @widths.size == @grid.column_count > 0, band.is_within(@grid)
-  proved require @grid.is_measured(@pen.ruler)
-  claim @pen.ruler.has_width(result.bytes, @pen.table_width(@widths))
-  claim is_lined_up(result.bytes, @widths.size + 1, band, @grid, @widths, @pen)
+  claim if @is_ready(band) {
+    @pen.ruler.has_width(result.bytes, @pen.table_width(@widths))
+  }
+
+  claim if @is_ready(band) {
+    is_lined_up(result.bytes, @widths.size + 1, band, @grid, @widths, @pen)
+  }
 
   var out = "", column = 0
   while column < @widths.size {
-    invariant column <= @widths.size and @is_between_cells(band, column)
-    invariant @pen.ruler.has_added([], out.bytes, place_of(column, @widths, @pen))
-    invariant is_lined_up(out.bytes, column, band, @grid, @widths, @pen)
+    invariant if @is_ready(band) { @is_between_cells(band, column) }
+    invariant if @is_ready(band) { @has_reached(out.bytes, band, column) }
 
     @add_boundary(edit out, band, column)
     if @cell_across(band, column) is some(owner) {
@@ -158,29 +176,34 @@ spec fn crosses(area: Area, band: Band) -> Bool {
 
 // Returns the cell that's on both sides of a band. Where there's none, the band has a rule.
 fn Drawing.cell_across(self, band: Band, column: Size) -> Size? {
-  proved require band.is_within(@grid), column < @grid.column_count
-  claim (result else -1) < @grid.cells.size and every index, placed in @grid.cells {
-    (result == index)
-      == (crosses(placed.area, band) and placed.area.left <= column < placed.area.right)
+  spec is_inside = band.is_within(@grid) and column < @grid.column_count
+
+  claim if is_inside {
+    (result else -1) < @grid.cells.size and every index, placed in @grid.cells {
+      (result == index)
+        == (crosses(placed.area, band) and placed.area.left <= column < placed.area.right)
+    }
   }
 
-  claim @is_between_cells(
-    band,
-    if result is some(index) { @grid.cells[index].area.right } else { column + 1 },
-  )
+  claim if is_inside {
+    next = if result is some(index) { @grid.cells[index].area.right } else { column + 1 }
+    @is_between_cells(band, next)
+  }
 
   owner = @grid.owner(try band.above, column)
-  proof has_one_cell(@grid, band.above else 0, @grid.cells[owner].area.right - 1)
+  proof if is_inside {
+    has_one_cell(@grid, band.above else 0, @grid.cells[owner].area.right - 1)
+  }
+
   if owner == @grid.owner(try band.below, column) { owner } else { none }
 }
 
 // Boundary n is to the left of column n, and the last is to the right of the last column.
 fn Drawing.add_boundary(self, edit out: Text, band: Band, boundary: Size) {
-  proved require boundary <= @widths.size == @grid.column_count, band.is_within(@grid)
-  proved require @pen.ruler.has_added([], out.bytes, place_of(boundary, @widths, @pen))
-  proved require is_lined_up(out.bytes, boundary, band, @grid, @widths, @pen)
-  claim @pen.ruler.has_added([], out.bytes, @end_of(boundary))
-  claim is_lined_up(out.bytes, boundary + 1, band, @grid, @widths, @pen)
+  claim if @is_ready(band) and @has_reached(old out.bytes, band, boundary) {
+    @pen.ruler.has_added([], out.bytes, @end_of(boundary))
+      and is_lined_up(out.bytes, boundary + 1, band, @grid, @widths, @pen)
+  }
 
   if @is_open_edge(boundary) { return }
   @pen.add_boundary(edit out, Arms {
@@ -192,8 +215,9 @@ fn Drawing.add_boundary(self, edit out: Text, band: Band, boundary: Size) {
 }
 
 fn Drawing.parts_cells(self, row: Size, boundary: Size) -> Bool {
-  proved require row < @grid.row_count, boundary <= @widths.size == @grid.column_count
-  claim if shows_boundary(row, boundary, @grid, @pen) { result }
+  claim if row < @grid.row_count and boundary <= @widths.size == @grid.column_count {
+    result or not shows_boundary(row, boundary, @grid, @pen)
+  }
 
   @is_edge(boundary) or @grid.owner(row, boundary - 1) != @grid.owner(row, boundary)
 }
@@ -210,12 +234,10 @@ fn Drawing.padding_at(self, boundary: Size) -> Size {
 
 // Adds one of a cell's lines, or a blank once it has no more, with the padding on each side.
 fn Drawing.add_cell(self, edit out: Text, placed: Placed, index: Size) {
-  proved require placed.cell.is_measured(@pen.ruler), placed.area.right <= @widths.size
-  claim @pen.ruler.has_added(
-    old out.bytes,
-    out.bytes,
-    place_of(placed.area.right, @widths, @pen) - @end_of(placed.area.left),
-  )
+  claim if placed.cell.is_measured(@pen.ruler) {
+    across = place_of(placed.area.right, @widths, @pen) - @end_of(placed.area.left)
+    @pen.ruler.has_added(old out.bytes, out.bytes, across)
+  }
 
   Placed { area, cell } = placed
   width = area.width(@widths, @pen.gap())
@@ -226,7 +248,10 @@ fn Drawing.add_cell(self, edit out: Text, placed: Placed, index: Size) {
     add_spaces(edit out, before)
     spec indented = out
     out.add(line.text)
-    prove @pen.ruler.has_added(indented.bytes, out.bytes, line.width)
+    prove if line.is_measured(@pen.ruler) {
+      @pen.ruler.has_added(indented.bytes, out.bytes, line.width)
+    }
+
     add_spaces(edit out, spare - before)
   } else {
     add_spaces(edit out, width)

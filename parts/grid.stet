@@ -36,6 +36,7 @@ pub type Grid {
   claim every placed in @cells {
     placed.area.bottom <= @row_count and placed.area.right <= @column_count
   }
+  claim every placed in @cells { placed.area.top <= latest_row(@cells) }
   // A place's owner is just the cell that covers it, so no two cells overlap.
   claim @owners.size == @row_count * @column_count
   claim every row in 0..@row_count {
@@ -54,10 +55,8 @@ pub spec fn Grid.is_measured(self, ruler: Ruler) -> Bool {
   every placed in @cells { placed.cell.is_measured(ruler) }
 }
 
-// Whether every cell so far begins above this row.
-pub spec fn Grid.starts_above(self, row: Int) -> Bool {
-  every placed in @cells { placed.area.top < row }
-}
+// Returns the row in which the latest cell begins.
+fn latest_row(cells: [Placed]) -> Size { cells.last()?.area.top else 0 }
 
 pub fn Grid.new(row_count: Size, column_count: Size) -> Grid {
   claim result.row_count == row_count and result.column_count == column_count
@@ -79,13 +78,12 @@ pub fn Grid.owner(self, row: Size, column: Size) -> Size {
 
 // Puts a cell at a place that isn't covered. Cells have to be added in reading order.
 pub fn Grid.add(edit self, row: Size, column: Size, rows: Int, columns: Int, take cell: Cell) {
-  proved require @starts_above(row + 1)
+  require row >= latest_row(@cells)
   claim @row_count == old @row_count and @column_count == old @column_count
   claim if succeeds {
     @cells.size == old @cells.size + 1
       and @cells[..old @cells.size] == old @cells
       and @cells[old @cells.size].cell == old cell
-      and @cells[old @cells.size].area.top == row
   }
 
   if rows < 1 or columns < 1 { fail SpanProblem.empty }
