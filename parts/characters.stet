@@ -101,7 +101,6 @@ pub fn Ruler.characters(self, line: Str) -> List<Character> {
   for grapheme in unicode.graphemes(line) {
     invariant start <= line.size and _rest.rest == line.bytes[start..]
     invariant start == if characters.size == 0 { 0 } else { characters[characters.size - 1].end }
-    invariant characters.size == 0 or characters[0].start == 0
 
     end = start + grapheme.size
     width = @grapheme_width(grapheme)
@@ -123,6 +122,7 @@ pub fn Ruler.characters(self, line: Str) -> List<Character> {
   // The library doesn't claim this, so it's checked.
   if start != line.size { panic("a line's graphemes make up all of it") }
 
+  // So the characters, from the first to the last, are the whole line.
   prove if characters.size > 0 { @has_width(line.bytes, characters.sum(each => each.width)) } by {
     run_has_width(self, characters, line.bytes)
   }

@@ -95,6 +95,16 @@ pub fn Grid.add(edit self, row: Size, column: Size, rows: Int, columns: Int, tak
     if @is_covered(row, each) { fail SpanProblem.overlap }
   }
 
+  // The whole area is free, since no earlier cell begins below its top row.
+  prove every placed in @cells {
+    placed.area.bottom <= row or placed.area.right <= area.left or placed.area.left >= area.right
+  } by {
+    shared = max(placed.area.left, area.left)
+    prove if shared < area.right {
+      is_owner(@owners[row * @column_count + shared], @cells, row, shared)
+    }
+  }
+
   for each in area.top..area.bottom {
     invariant every y in 0..@row_count {
       every x in 0..@column_count {
