@@ -104,6 +104,7 @@ These are proved for any measure, of every call that returns or is refused:
 Where the proofs stop:
 - To a proof, a line's width is the sum of what your measure gave for the pieces that it was built from. That each piece is a character with its accents, and that none joins its neighbor in the finished line, is only tested. So are the built-in measure, and which characters count as spaces.
 - They take the cells as they've been placed. That each is where its `Span` or its group says, with its column's text and settings, is only tested, and so is when `BadSpan` and `BadMeasure` are reported.
+- The first two rules are claimed of what `render` returns. The others are claimed of its steps, and that it hands each step's answer on to the next is only tested.
 - They don't say that a cell's fitted lines are all drawn, in order and aligned, or which junction is drawn. Those are only tested, as are line breaks and controls in the text, where a wrapped line breaks, weights, rules above rows, and lining up decimal marks.
 - They don't rule out a panic. That a line's graphemes make up all of it, that cells are placed from the top down, and that each line fits its cell as it's drawn, are checked on every call.
 
