@@ -38,6 +38,15 @@ test "a dot in the words around a number isn't its mark" {
   ]
 }
 
+test "the dot of a currency's sign isn't a mark, though no letter is just before it" {
+  expect amounts().render(rows_of(["S/.1,200.50", "B/.5.25", "₹.75.00", "S/.120"])) == [
+    "S/.1,200.50",
+    "    B/.5.25",
+    "    ₹.75.00",
+    "  S/.120   ",
+  ]
+}
+
 test "the mark can be a comma, and each line of a cell lines up" {
   var sheet = amounts()
   sheet.columns[0].decimal_mark = ','
