@@ -1,0 +1,103 @@
+// Generated amounts are put together around their marks, so where each belongs needs no parsing.
+import texttable { Column, Span, Table }
+import unicode
+
+table Locale | mark: Char | separator: Str {
+  english    | '.'        | ","
+  swiss      | '.'        | "’"
+  german     | ','        | "."
+  french     | ','        | "\u{202f}"
+  arabic     | '\u{66b}'  | "\u{66c}"
+}
+
+// What can stand before an amount. If it ends in an abbreviation's dot, digits have to follow.
+table Sign | text: Str     | is_abbreviation: Bool {
+  bare     | ""            | false
+  minus    | "-"           | false
+  bracket  | "("           | false
+  dollar   | "US$"         | false
+  below    | "p<"          | false
+  spaced   | "ca. "        | false
+  rupee    | "Rs."         | true
+  hindi    | "रु."          | true
+  sol      | "S/."         | true
+  isolated | "Rs\u{200e}." | true
+}
+
+table Unit | text: Str {
+  bare     | ""
+  bracket  | ")"
+  percent  | "%"
+  yen      | "円"
+  franc    | " Fr."
+  area     | "m2"
+}
+
+// An amount has whole digits, a fraction or both. Its fraction can be empty, as in "5.".
+data Amount { sign: Sign, whole: u32?, fraction: u8?, ends_in_mark: Bool, unit: Unit }
+
+// A line of a cell, before the place that has to line up and from there on.
+data Halves { head: Text, tail: Text }
+
+fn grouped(whole: u32, locale: Locale) -> Text {
+  Int(whole).with_commas().replace(",", locale.separator)
+}
+
+fn Amount.written(self, locale: Locale) -> Halves {
+  can_skip_whole = @whole is none and @fraction is not none and not @sign.is_abbreviation
+  whole = if can_skip_whole { "" } else { grouped(@whole else 0, locale) }
+  fraction = match @fraction {
+    some(digits) => "{locale.mark}{digits}"
+    none => if @ends_in_mark { "{locale.mark}" } else { "" }
+  }
+
+  Halves { head: "{@sign.text}{whole}", tail: "{fraction}{@unit.text}" }
+}
+
+fn joined(row: Halves) -> Text { row.head + row.tail }
+fn nothing(_row: Halves) -> Text { "" }
+fn across(_row: Halves, columns: Int) -> Span { Span { columns } }
+
+// The columns on each side have another mark, which mustn't be used even if the amounts span one.
+fn expect_lined_up(rows: [Halves], locale: Locale, is_spanning: Bool) {
+  other = Column<Halves> { text: nothing, decimal_mark: ';' }
+  amounts = Column<Halves> {
+    text: joined,
+    span: across(_, if is_spanning { 2 } else { 1 }),
+    align: :decimal,
+    decimal_mark: locale.mark,
+  }
+
+  lines = Table { columns: [other, amounts, other], border: :blank }.render(rows)
+  var places = Set<Int>()
+  for at, row in rows {
+    start = lines[at].find_bytes(joined(row)) else panic("an amount is missing")
+    places.add(unicode.display_width(lines[at][..start + row.head.size]))
+  }
+
+  expect places.size == 1
+}
+
+const reference = Halves { head: "0", tail: "" }
+
+test "amounts line up on their marks, in any locale and with any sign or unit" (
+  amounts: List<Amount>,
+  locale: Locale,
+  is_spanning: Bool,
+) {
+  expect_lined_up([reference] + amounts.map(amount => amount.written(locale)), locale, is_spanning)
+}
+
+test "nothing that's written before an amount moves a mark that has digits on both sides" (
+  before: List<u8>,
+  ends_in_mark: Bool,
+  whole: u32,
+  fraction: u8,
+  locale: Locale,
+) {
+  signs = "aS/.,$₹€<=~-+([*:…円".char_list()
+  sign = Text.from_chars(before.map(pick => signs[pick % signs.size]))
+  mark = "{locale.mark}"
+  head = "{sign}{if ends_in_mark { mark } else { "" }}{grouped(whole, locale)}"
+  expect_lined_up([reference, Halves { head, tail: "{mark}{fraction}" }], locale, false)
+}
