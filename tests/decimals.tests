@@ -47,6 +47,11 @@ test "the dot of a currency's sign isn't a mark, though no letter is just before
   ]
 }
 
+test "a number that begins with its mark lines up on it, though another number follows" {
+  rest = each("-1.00", "±1.00", "/1.00", ", 1.00", " to 1.00")
+  expect amounts().render(rows_of([".85{rest}", "10"]))[0] == "  .85{rest}"
+}
+
 test "the mark can be a comma, and each line of a cell lines up" {
   var sheet = amounts()
   sheet.columns[0].decimal_mark = ','
