@@ -108,6 +108,20 @@ test "a table fills its width only when asked" {
   expect Table { ..sheet, should_fill: true }.render([["a", "b"]])[1] == "│ a   │ b       │"
 }
 
+test "very many columns, in very many groups, don't take long" {
+  count = 40_000
+  var sheet = Table {
+    ..titled(List.filled(count, "")),
+    border: :ascii,
+    padding: 0,
+    max_width: 6 * count + 1,
+    should_fill: true,
+  }
+
+  for at, edit column in sheet.columns { column.group = "{at / 2 % 2}" }
+  expect sheet.render([List.filled(count, "a")])[5] == "|a    ".repeat(count) + "|"
+}
+
 test "the width needed allows for minimums, wide characters and the ellipsis" {
   var sheet = Table { ..titled(["", "", ""]), max_width: 18, ellipsis: :dots }
   sheet.columns[0].min_width = 4
@@ -162,6 +176,22 @@ test "a letter and its vowel sign can each have the largest width that a measure
     needed: 2 * 0xffff_ffff,
     available: 80,
   }
+}
+
+fn both_columns(_row: Texts) -> texttable.Span { texttable.Span { columns: 2 } }
+
+test "a span is truncated at once, however wide its text is" {
+  var sheet = Table {
+    ..titled(["", ""]),
+    border: :blank,
+    ellipsis: :tilde,
+    max_width: 6,
+    measure: widest_allowed,
+  }
+
+  sheet.columns[0].span = both_columns
+  sheet.columns[0].overflow = :truncate
+  expect sheet.render([["abéééé"]]) == ["ab~   "]
 }
 
 test "a character too wide for the table is refused before it can be wrapped" {
