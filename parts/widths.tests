@@ -81,3 +81,63 @@ test "overlapping spans share the column that they have in common" {
   expect spanned(11, demands, spans) == [1, 9, 1]
   expect spanned(10, demands, spans) fails TooNarrow { needed: 11, available: 10 }
 }
+
+data Share { gain: Int, weight: Width, wants_more: Bool }
+
+// By Sainte-Laguë's rule, a column's next unit ranks as its weight over 2 * gain + 1, and a tie
+// goes to the left. So no unit that was given may rank below one that's still wanted.
+fn expect_fair(shares: [Share]) {
+  for at, given in shares {
+    for other, waiting in shares {
+      if given.gain == 0 or not waiting.wants_more { continue }
+      (weight, other_weight) = if given.weight == waiting.weight {
+        (1, 1)
+      } else {
+        (given.weight, waiting.weight)
+      }
+
+      rank = i128(weight) * (2 * waiting.gain + 1)
+      other_rank = i128(other_weight) * (2 * given.gain - 1)
+      expect rank > other_rank or (rank == other_rank and at < other)
+    }
+  }
+}
+
+// Small numbers make ties, and large ones mustn't take longer.
+type Number = small(Small) | large(Width)
+
+fn Number.value(self) -> Width {
+  match self {
+    :small(value) => value
+    :large(value) => value
+  }
+}
+
+test "spare width is shared fairly by weight, however large the widths and weights are" (
+  columns: [(Number, Number); 4],
+  spare: Number,
+) {
+  demands = columns.map(((more, weight)) => prose(1, 1 + more.value(), weight.value()))
+  widths = widths_in(4 + spare.value(), demands)
+  expect widths.sum() == min(4 + spare.value(), demands.sum(demand => demand.need.full))
+  expect_fair(List.filled_by(4, at => Share {
+    gain: widths[at] - 1,
+    weight: demands[at].weight,
+    wants_more: widths[at] < demands[at].need.full,
+  }))
+}
+
+test "what a span lacks is shared fairly by the weights of its own columns" (
+  weights: [Number; 4],
+  lack: Number,
+) {
+  demands = weights.map(weight => prose(1, 1, weight.value()))
+  span = SpanDemand { start: 1, end: 4, need: Need { full: 3 + lack.value() } }
+  widths = spanned(none, demands, [span])
+  expect widths[0] == 1 and widths.sum() == 4 + lack.value()
+  expect_fair(List.filled_by(3, at => Share {
+    gain: widths[at + 1] - 1,
+    weight: demands[at + 1].weight,
+    wants_more: true,
+  }))
+}

@@ -2,6 +2,9 @@
 // Its argument is the number of rows in the longest.
 import texttable { Column, Span, Table }
 
+// Each takes seconds at most. Work that grew with the square of its size would take many minutes.
+const time_limit = 90s
+
 fn number(row: Int) -> Text { "{row}" }
 fn amount(row: Int) -> Text { "{(row * 7919 % 1_000_003).with_commas()}.{row % 100}" }
 fn repeated(row: Int, text: Str, times: Int) -> Text { text.repeat(times + row % 3) }
@@ -18,6 +21,7 @@ fn time(name: Str, sheet: Table<Int>, row_count: Size) {
   took = Clock.monotonic() - start
   width = texttable.display_width(lines[0])
   if lines.any(line => texttable.display_width(line) != width) { panic("{name} is ragged") }
+  if took > time_limit { panic("{name} took {took}") }
   Console.print("{name}: {lines.size} lines of width {width} in {took}")
 }
 
@@ -47,7 +51,7 @@ fn main() {
     )
   }
 
-  count = size / 100
+  count = size / 10
   var wide = Table<Int> { columns: [], max_width: 12 * count, should_fill: true }
   for at in 0..count {
     wide.columns.push(Column {
