@@ -1,5 +1,6 @@
 // Decides how wide each column is.
 import ./characters { Width }
+import ./sharing { grow }
 
 // The widths that some text would like, from what it can't do without to what shows it as written.
 pub data Need { least: Size = 0, words: Size = 0, full: Size = 0 }
@@ -195,6 +196,7 @@ fn holding_spans(floors: [Size], spans: [SpanDemand]) -> List<Size> {
     if covers(other, floors, spans) { result.sum() <= other.sum() }
   }
 
+  by_end = spans.group_by(span => span.end)
   var widths = List<Size>()
   for at, floor in floors {
     invariant widths.size == at and every done, width in widths { width >= floors[done] }
@@ -203,7 +205,10 @@ fn holding_spans(floors: [Size], spans: [SpanDemand]) -> List<Size> {
       if covers(other, floors, spans) { never_ahead(widths, other) }
     }
 
-    widths.push(max(floor, lack_after(widths, spans)))
+    ending = by_end.get(at + 1) else []
+    prove every span in ending { span.end == at + 1 and spans.has(span) }
+    prove every span in spans { span.end != at + 1 or ending.has(span) }
+    widths.push(max(floor, lack_after(widths, ending)))
   }
 
   widths
@@ -221,73 +226,15 @@ spec fn never_ahead(widths: [Size], other: [Size]) -> Bool {
     and every end in 0..=widths.size { widths[..end].sum() <= other[..end].sum() }
 }
 
-// Returns how wide the next column has to be, for the spans that end with it.
+// Returns how wide the next column has to be, for these spans that end with it.
 fn lack_after(widths: [Size], spans: [SpanDemand]) -> Size {
-  claim every span in spans {
-    span.end != widths.size + 1 or widths[span.start..].sum() + result >= span.need.least
-  }
-
-  claim result == 0 or any span in spans {
-    span.end == widths.size + 1 and widths[span.start..].sum() + result == span.need.least
-  }
+  claim every span in spans { widths[span.start..].sum() + result >= span.need.least }
+  claim result == 0 or any span in spans { widths[span.start..].sum() + result == span.need.least }
 
   var lack = 0
   for span in spans {
-    if span.end == widths.size + 1 {
-      lack = max(lack, span.need.least - widths[span.start..].sum())
-    }
+    lack = max(lack, span.need.least - widths[span.start..].sum())
   }
 
   lack
-}
-
-// Widens columns toward their targets until all are there or the widths add up to the total.
-//
-// It gives out one unit at a time, as seats are given to parties by Sainte-Laguë's method. Unlike
-// rounding each share, that never narrows a column when the total grows.
-fn grow(edit widths: [Size], targets: [Size], weights: [Width], total: Int) {
-  require targets.size == widths.size, weights.size == widths.size
-  claim every at, width in widths {
-    (old widths)[at] <= width <= max((old widths)[at], targets[at])
-  }
-
-  claim widths.sum() <= max(total, (old widths).sum())
-  claim widths.sum() >= total or every at, width in widths { width >= targets[at] }
-
-  var gains = List.filled(widths.size, 0), left = total - widths.sum()
-  while left > 0 {
-    decreases left
-
-    at = next_to_grow(widths, targets, weights, gains) else return
-    widths[at] += 1
-    gains[at] += 1
-    left -= 1
-  }
-}
-
-// Of the columns short of their targets, returns the one that has gained least for its weight.
-fn next_to_grow(widths: [Size], targets: [Size], weights: [Width], gains: [Int]) -> Size? {
-  claim if result is some(at) { at < widths.size and widths[at] < targets[at] }
-  claim if result is none {
-    every at, width in widths { width >= targets[at] }
-  }
-
-  var best: Size? = none
-  for at, width in widths {
-    if width >= targets[at] { continue }
-    if best is some(rival)
-        and not goes_first(weights[at], gains[at], weights[rival], gains[rival]) {
-      continue
-    }
-
-    best = at
-  }
-
-  best
-}
-
-// Columns of weight 0 come after all others, and take turns among themselves.
-fn goes_first(weight: Width, gain: Int, rival_weight: Width, rival_gain: Int) -> Bool {
-  if weight == rival_weight { return gain < rival_gain }
-  i128(weight) * (2 * rival_gain + 1) > i128(rival_weight) * (2 * gain + 1)
 }
