@@ -24,6 +24,11 @@ pub spec fn Cell.is_measured(self, ruler: Ruler) -> Bool {
   every line in @lines { line.is_measured(ruler) }
 }
 
+spec fn Cell.prefers_longest_line(self) -> Bool {
+  (every line in @lines { line.width <= @need.full })
+    and (@need.full == 0 or any line in @lines { line.width == @need.full })
+}
+
 pub fn Typesetter.new(take ruler: Ruler, ellipsis: Ellipsis) -> Typesetter {
   claim if succeeds { identical(result.ruler, old ruler) }
 
@@ -51,6 +56,9 @@ pub fn Typesetter.cell(self, text: Str, align: Align, overflow: Overflow) -> Cel
         or any line in result.lines { not @can_show(line, overflow, result.need.least - 1) })
   }
 
+  // What it prefers is the width of its longest line.
+  claim if succeeds { result.prefers_longest_line() }
+
   var lines = List<Line>(), need = Need {}
   for line in take clean_lines(text) {
     characters = @ruler.characters(line)
@@ -68,6 +76,38 @@ pub fn Typesetter.cell(self, text: Str, align: Align, overflow: Overflow) -> Cel
   }
 
   Cell { align, overflow, lines, need }
+}
+
+// Whether `fitted` has just the parts of each of `lines` in turn.
+pub spec fn Typesetter.is_fitted(
+  self,
+  lines: [Line],
+  fitted: [Line],
+  overflow: Overflow,
+  width: Size,
+) -> Bool {
+  decreases lines.size
+
+  last = lines.last() else return fitted.is_empty()
+  any start in 0..=fitted.size {
+    @is_fitted(lines[..lines.size - 1], fitted[..start], overflow, width)
+      and @are_parts(fitted[start..], last, overflow, width)
+  }
+}
+
+spec fn Typesetter.are_parts(
+  self,
+  parts: [Line],
+  line: Line,
+  overflow: Overflow,
+  width: Size,
+) -> Bool {
+  if line.width <= width { return parts == [line] }
+  @ruler.characters(line.text) returns characters and match overflow {
+    :wrap => fitting.are_wrapped(parts, line.text, characters, width)
+    :truncate =>
+      parts.size == 1 and fitting.is_truncated(parts[0], line.text, characters, width, @ellipsis)
+  }
 }
 
 pub fn Typesetter.fit(self, edit cell: Cell, width: Size) {
@@ -94,9 +134,19 @@ pub fn Typesetter.fit(self, edit cell: Cell, width: Size) {
     }
   }
 
-  if cell.lines.all(line => line.width <= width) { return }
+  // Nothing that wrapping or truncating returns is left out of the cell, or put out of order.
+  claim if succeeds { @is_fitted(old cell.lines, cell.lines, cell.overflow, width) }
+
+  if cell.lines.all(line => line.width <= width) {
+    proof @fits_as_it_is(cell.lines, cell.overflow, width)
+    return
+  }
+
   var fitted = List<Line>()
-  for line in cell.lines {
+  for at, line in cell.lines {
+    invariant @is_fitted(cell.lines[..at], fitted, cell.overflow, width)
+
+    spec before = fitted
     if line.width <= width {
       fitted.push(line)
     } else {
@@ -106,14 +156,28 @@ pub fn Typesetter.fit(self, edit cell: Cell, width: Size) {
         :truncate => fitted.push(fitting.truncate(line.text, characters, width, @ellipsis))
       }
     }
+
+    prove fitted[..before.size] == before
+    prove @are_parts(fitted[before.size..], line, cell.overflow, width)
   }
 
   cell.lines = fitted
 }
 
+proof fn Typesetter.fits_as_it_is(self, lines: [Line], overflow: Overflow, width: Size) {
+  require every line in lines { line.width <= width }
+  claim @is_fitted(lines, lines, overflow, width)
+
+  if lines.last() is some(last) {
+    @fits_as_it_is(lines[..lines.size - 1], overflow, width)
+    prove @are_parts(lines[lines.size - 1..], last, overflow, width)
+  }
+}
+
 // Adds spaces after one of a cell's lines, and has the cell ask for room to show it whole.
 pub fn Cell.pad_number(edit self, index: Size, spaces: Size) {
   claim @need.least == max(old @need.least, @lines[index].width)
+  claim if (old self).prefers_longest_line() { @prefers_longest_line() }
   claim every ruler: Ruler {
     if (old self).is_measured(ruler) { @is_measured(ruler) }
   }

@@ -71,6 +71,7 @@ fn count_fitting(characters: [Character], width: Size) -> Size {
 // Returns how many characters are left without the spaces at the end.
 fn count_before_spaces(characters: [Character]) -> Size {
   claim result <= characters.size and only_spaces(characters, result, characters.size)
+  claim result == 0 or not characters[result - 1].is_space
 
   last = characters.find_last_where(each => not each.is_space) else return 0
   last + 1
@@ -117,17 +118,22 @@ fn wrap_runs(characters: [Character], width: Size) -> List<Run> {
   runs
 }
 
+// Whether each part is just the text of its run, from the start of one character to the end of
+// another.
+pub spec fn are_wrapped(parts: [Line], line: Str, characters: [Character], width: Size) -> Bool {
+  characters.all(each => each.is_space or each.width <= width)
+    and if wrap_runs(characters, width) returns runs {
+      parts.size == runs.size and every at, run in runs {
+        parts[at].text.bytes == text_of(line.bytes, characters[run.start..run.end])
+      }
+    }
+}
+
 // The characters are the line's, here and in `truncate`.
 pub fn wrap(line: Str, characters: [Character], width: Size) -> List<Line> {
   require are_within(characters, line), widest_character(characters) <= width
 
-  // Each line is just the text of its run, from the start of one character to the end of another.
-  claim if wrap_runs(characters, width) returns runs {
-    result.size == runs.size and every at, run in runs {
-      result[at].text.bytes == text_of(line.bytes, characters[run.start..run.end])
-    }
-  }
-
+  claim are_wrapped(result, line, characters, width)
   claim every ruler: Ruler {
     if ruler.has_measured(characters, line.bytes) {
       every part in result { part.is_measured(ruler) }
@@ -137,19 +143,29 @@ pub fn wrap(line: Str, characters: [Character], width: Size) -> List<Line> {
   wrap_runs(characters, width).map(run => line_of(line, characters[run.start..run.end]))
 }
 
-// Keeps as much of the start of a line as leaves room for the ellipsis, and adds that.
-pub fn truncate(line: Str, characters: [Character], width: Size, ellipsis: Line) -> Line {
-  require are_within(characters, line), ellipsis.width <= width
-  claim result.width <= width and result.text.ends_with(ellipsis.text)
-
-  // It keeps the first characters, and the next one that isn't a space wouldn't have fitted.
-  claim any count in 0..=characters.size {
-    result.text.bytes == text_of(line.bytes, characters[..count]) + ellipsis.text.bytes
+// Whether `cut` is the first characters and the ellipsis. Those don't end in a space, and the next
+// one that isn't a space wouldn't have fitted.
+pub spec fn is_truncated(
+  cut: Line,
+  line: Str,
+  characters: [Character],
+  width: Size,
+  ellipsis: Line,
+) -> Bool {
+  any count in 0..=characters.size {
+    cut.text.bytes == text_of(line.bytes, characters[..count]) + ellipsis.text.bytes
+      and (count == 0 or not characters[count - 1].is_space)
       and every at in count..characters.size {
         characters[at].is_space or width_of(characters[..at + 1]) + ellipsis.width > width
       }
   }
+}
 
+// Keeps as much of the start of a line as leaves room for the ellipsis, and adds that.
+pub fn truncate(line: Str, characters: [Character], width: Size, ellipsis: Line) -> Line {
+  require are_within(characters, line), ellipsis.width <= width
+  claim result.width <= width and result.text.ends_with(ellipsis.text)
+  claim is_truncated(result, line, characters, width, ellipsis)
   claim every ruler: Ruler {
     if ruler.has_measured(characters, line.bytes) and ellipsis.is_measured(ruler) {
       result.is_measured(ruler)

@@ -225,6 +225,20 @@ pub fn Grid.fit(edit self, widths: [Size], gap: Size, typesetter: Typesetter) {
   claim @row_count == old @row_count and @column_count == old @column_count
   claim if succeeds and (old self).is_measured(typesetter.ruler) { @is_measured(typesetter.ruler) }
 
+  // Each cell stays where it is, and is fitted to the whole width of its columns.
+  claim if succeeds {
+    @cells.size == old @cells.size and every at, placed in old @cells {
+      width = placed.area.width(widths, gap)
+      @cells[at].area == placed.area
+        and typesetter.is_fitted(
+          placed.cell.lines,
+          @cells[at].cell.lines,
+          placed.cell.overflow,
+          width,
+        )
+    }
+  }
+
   for edit placed in @cells {
     typesetter.fit(edit placed.cell, placed.area.width(widths, gap))
   }
