@@ -123,6 +123,14 @@ spec fn Table.is_even(self, lines: [Text]) -> Bool {
   }
 }
 
+spec fn Table.meets_minimums(self, widths: [Size]) -> Bool {
+  widths.size == @columns.size and every at, column in @columns { widths[at] >= column.min_width }
+}
+
+spec fn Table.has_headings(self) -> Bool {
+  any column in @columns { not column.title.is_empty() or not column.group.is_empty() }
+}
+
 // Returns the table's lines, without line endings. A table with no cells has none.
 pub fn Table.render(self, rows: [Row]) -> List<Text> fails TooNarrow | BadSpan | BadMeasure {
   // Every line is equally wide under the user's measure, and no wider than the user allowed.
@@ -134,7 +142,16 @@ pub fn Table.render(self, rows: [Row]) -> List<Text> fails TooNarrow | BadSpan |
   }
 
   claim before drawing.draw(grid, _, _, pen) { grid.is_measured(pen.ruler) }
-  claim if succeeds and not @columns.is_empty() { result.size >= rows.size }
+
+  // The columns that are drawn meet the user's minimums.
+  claim before drawing.draw(_, drawn, _, _) { @meets_minimums(drawn) }
+
+  // There's a line for each row and for the header, so the claims above can't be met by having
+  // none.
+  claim if succeeds and not @columns.is_empty() {
+    result.size >= rows.size + if @has_headings() { 1 } else { 0 }
+  }
+
   claim if fails TooNarrow { needed, available } { @max_width == available and available < needed }
 
   header_rows = @header_rows()
@@ -229,9 +246,7 @@ fn Table.rules(self, header_rows: Size, rows: [Row]) -> List<Bool> {
 
 // Whether the widths meet every minimum that the user set, and leave every cell what it needs.
 spec fn Table.can_use(self, widths: [Size], grid: Grid, pen: Pen) -> Bool {
-  widths.size == @columns.size
-    and (every at, column in @columns { widths[at] >= column.min_width })
-    and grid.fits_in(widths, pen.gap())
+  @meets_minimums(widths) and grid.fits_in(widths, pen.gap())
 }
 
 fn Table.negotiate_widths(self, grid: Grid, pen: Pen) -> List<Size> {
