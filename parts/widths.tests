@@ -34,6 +34,10 @@ test "a column of weight 0 gets only what no other wants" {
   expect widths_in(30, [prose(1, 9, 0), prose(1, 9, 0)], true) == [15, 15]
 }
 
+test "a column of weight 0 still keeps its words whole before another reaches its preference" {
+  expect widths_in(12, [prose(5, 9, 0), prose(1, 9)]) == [5, 7]
+}
+
 test "a refusal counts the borders" {
   available = each(Int.min_value(), 0, 11)
   room = Room { available, borders: 7, should_fill: false }
@@ -73,6 +77,11 @@ test "a span's preference is shared by weight among the columns that have none o
 test "a span that its columns' preferences hold widens nothing" {
   expect spanned(each(none, some(22)), [prose(3, 20), prose(2, 2)], [unbreakable(0, 2, 14)])
     == [20, 2]
+}
+
+test "a long span uses what a short one within it has added" {
+  demands = [prose(1, 1), prose(1, 1), prose(1, 1)]
+  expect spanned(none, demands, [unbreakable(0, 3, 12), unbreakable(0, 2, 12)]) == [6, 6, 1]
 }
 
 test "overlapping spans share the column that they have in common" {

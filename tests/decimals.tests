@@ -52,6 +52,10 @@ test "a number that begins with its mark lines up on it, though another number f
   expect amounts().render(rows_of([".85{rest}", "10"]))[0] == "  .85{rest}"
 }
 
+test "a letter ends a whole number, though a digit follows it" {
+  expect amounts().render(rows_of(["3x4", "10"])) == [" 3x4", "10  "]
+}
+
 test "the mark can be a comma, and each line of a cell lines up" {
   var sheet = amounts()
   sheet.columns[0].decimal_mark = ','

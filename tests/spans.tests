@@ -108,6 +108,63 @@ test "a span that runs into another is refused" {
   expect ruled(2).render(rows) fails BadSpan { row: 1, column: 0, problem: :overlap }
 }
 
+// Most places have no span, so that a bad one can come late in the table.
+type Reach = Int where -1 <= it <= 4
+type Reaches = [[(Reach, Reach)?; 4]; 4]
+
+// Marks off the places of each span in reading order, until one can't have them.
+fn first_bad_span(reaches: Reaches) -> BadSpan? {
+  var taken = Set<(Int, Int)>()
+  for row, places in reaches {
+    for column, reach in places {
+      if taken.has((row, column)) { continue }
+      (down, across) = reach else (1, 1)
+      if min(down, across) < 1 { return BadSpan { row, column, problem: :empty } }
+      if max(row + down, column + across) > 4 {
+        return BadSpan { row, column, problem: :past_edge }
+      }
+
+      for y in row..row + down {
+        for x in column..column + across {
+          if taken.has((y, x)) { return BadSpan { row, column, problem: :overlap } }
+          taken.add((y, x))
+        }
+      }
+    }
+  }
+
+  none
+}
+
+test "a table is refused just when a span is bad, and the first such span is named" (
+  spans: List<(u8, Reach, Reach)>,
+  title: Text,
+) {
+  var reaches: Reaches = [[none; 4]; 4], sheet = ruled(4)
+  for (place, down, across) in spans.first_items(3) {
+    reaches[place / 4 % 4][place % 4] = (down, across)
+  }
+
+  sheet.columns[0].title = title
+  rows = reaches.map(places => places.map(reach => over(reach?.0 else 1, reach?.1 else 1, "a")))
+  if first_bad_span(reaches) is some(bad) {
+    expect sheet.render(rows) fails BadSpan {
+      row: bad.row,
+      column: bad.column,
+      problem: bad.problem,
+    }
+  } else {
+    expect sheet.render(rows).size >= 9
+  }
+}
+
+test "a span's words come before a neighbor's preference, and no more than its words" {
+  var sheet = Table { ..ruled(3), border: :ascii, max_width: 25 }
+  sheet.columns[2].weight = 100
+  rows: List<Entries> = [[over(1, 2, "accounting fees"), covered(), one("a b c d e f g h")]]
+  expect sheet.render(rows)[1..3] == ["| accounting | a b c d  |", "| fees       | e f g h  |"]
+}
+
 test "neighboring columns in one group share a heading" {
   var sheet = ruled(5)
   for at, group in ["", "Old", "Old", "New", "Old"] {
