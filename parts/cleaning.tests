@@ -16,6 +16,18 @@ test "control characters are shown and not obeyed" {
   expect clean_lines("\u{9b}a\u{202e}b\u{2066}") == ["\u{fffd}a\u{fffd}b\u{fffd}"]
 }
 
+test "of the characters that are unsafe to print, only the direction marks are left" {
+  var left = List<Char>()
+  for code in u32(0)..0x1_0000 {
+    c = Char.of(code) else continue
+    if c.is_unsafe_to_print() and clean_lines("a{c}b").any(line => line.chars.has(c)) {
+      left.push(c)
+    }
+  }
+
+  expect left == ['\u{61c}', '\u{200e}', '\u{200f}']
+}
+
 test "a sign with nothing to attach to gets a no-break space" {
   expect clean_lines("\u{301}a") == ["\u{a0}\u{301}a"]
   expect clean_lines("a\u{200b}\u{301}") == ["a\u{200b}\u{a0}\u{301}"]

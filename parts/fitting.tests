@@ -19,6 +19,27 @@ test "lines break between words where they can" {
   expect wrapped("ab\u{200b}cde", 4) == ["ab\u{200b}", "cde"]
 }
 
+type Length = Int where 1 <= it <= 8
+
+test "a word that fits isn't cut, and goes on the first line that has room for it" (
+  lengths: List<Length>,
+  spare: Length,
+) {
+  words = lengths.map(length => "x".repeat(length))
+  width = (lengths.max() else 1) + spare - 1
+  lines = wrapped(words.join(" "), width)
+  expect lines.join(" ") == words.join(" ")
+  for at in 1..lines.size {
+    expect lines[at - 1].size + 1 + lines[at].cut(' ').0.size > width
+  }
+}
+
+test "no kind of no-break space is broken at, even before a Chinese letter" {
+  glue = each("\u{a0}", "\u{2007}", "\u{202f}")
+  unit = each("kg", "円")
+  expect wrapped("a 10{glue}{unit}", 5) == ["a", "10{glue}{unit}"]
+}
+
 test "indentation stays if the first word fits after it" {
   expect wrapped("  ab cd", 4) == ["  ab", "cd"]
   expect wrapped("   ab cd", 4) == ["ab", "cd"]
@@ -27,6 +48,8 @@ test "indentation stays if the first word fits after it" {
 
 test "Chinese and Japanese break between letters, and keep their punctuation" {
   expect wrapped("ab 日本語", 7) == ["ab 日本", "語"]
+  expect wrapped("ab ひらがな", 7) == ["ab ひら", "がな"]
+  expect wrapped("ab カタカナ", 7) == ["ab カタ", "カナ"]
   expect wrapped("日本語。「東京」", 6) == ["日本", "語。", "「東", "京」"]
 }
 
