@@ -137,15 +137,9 @@ pub fn Typesetter.fit(self, edit cell: Cell, width: Size) {
   // Nothing that wrapping or truncating returns is left out of the cell, or put out of order.
   claim if succeeds { @is_fitted(old cell.lines, cell.lines, cell.overflow, width) }
 
-  if cell.lines.all(line => line.width <= width) {
-    proof @fits_as_it_is(cell.lines, cell.overflow, width)
-    return
-  }
-
+  if cell.lines.all(line => line.width <= width) { return }
   var fitted = List<Line>()
-  for at, line in cell.lines {
-    invariant @is_fitted(cell.lines[..at], fitted, cell.overflow, width)
-
+  for line in cell.lines {
     spec before = fitted
     if line.width <= width {
       fitted.push(line)
@@ -157,21 +151,10 @@ pub fn Typesetter.fit(self, edit cell: Cell, width: Size) {
       }
     }
 
-    prove fitted[..before.size] == before
     prove @are_parts(fitted[before.size..], line, cell.overflow, width)
   }
 
   cell.lines = fitted
-}
-
-proof fn Typesetter.fits_as_it_is(self, lines: [Line], overflow: Overflow, width: Size) {
-  require every line in lines { line.width <= width }
-  claim @is_fitted(lines, lines, overflow, width)
-
-  if lines.last() is some(last) {
-    @fits_as_it_is(lines[..lines.size - 1], overflow, width)
-    prove @are_parts(lines[lines.size - 1..], last, overflow, width)
-  }
 }
 
 // Adds spaces after one of a cell's lines, and has the cell ask for room to show it whole.

@@ -106,6 +106,7 @@ pub fn Grid.add(edit self, row: Size, column: Size, rows: Int, columns: Int, tak
   }
 
   for each in area.top..area.bottom {
+    // The area's rows so far have their new owner, and no other place has changed.
     invariant every y in 0..@row_count {
       every x in 0..@column_count {
         at = y * @column_count + x

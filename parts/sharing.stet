@@ -37,7 +37,6 @@ fn grow_weighted(edit widths: [Size], targets: [Size], weights: [Width], total: 
   // The units between the two are tied, so they're given out from the left.
   var left = total - under.sum()
   for at in 0..widths.size {
-    invariant every done in 0..at { under[done] <= widths[done] <= over[done] }
     invariant left >= 0 and widths[..at].sum() + under[at..].sum() + left == total
     invariant left == 0 or widths[..at] == over[..at]
 

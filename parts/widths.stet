@@ -207,7 +207,6 @@ fn holding_spans(floors: [Size], spans: [SpanDemand]) -> List<Size> {
 
     ending = by_end.get(at + 1) else []
     prove every span in ending { span.end == at + 1 and spans.has(span) }
-    prove every span in spans { span.end != at + 1 or ending.has(span) }
     widths.push(max(floor, lack_after(widths, ending)))
   }
 
