@@ -52,13 +52,13 @@ demo/main.stet prints an accounting statement with spans, grouped headings and a
 | `overflow` | `:wrap` | Or `:truncate`, which ends a cut line with an ellipsis. |
 | `min_width` | 0 | The least width for the column's text. |
 | `preferred_width` | none | The width that it gets if there's room. With none, that's its longest line's. |
-| `weight` | 1 | Its share of the width that's handed out. With 0, it gets only what no other column wants. |
+| `weight` | 1 | Its share of the width that's handed out. With 0, it comes after the others in each round (see Widths). |
 
 | Table | Default | Meaning |
 |-|-|-|
 | `columns` | | The columns, from left to right. |
 | `max_width` | none | The most that a line may take, borders included. |
-| `should_fill` | false | Whether to widen the table to exactly `max_width`. |
+| `should_fill` | false | Whether to widen the table to exactly `max_width`. For no limit, leave that as none, since filling a huge one panics or runs out of memory. |
 | `border` | `:single` | Or `:rounded`, `:heavy`, `:double`, `:ascii`, `:plain` (rules only) or `:blank`. |
 | `padding` | 1 | The spaces between text and each border beside it. |
 | `ellipsis` | `:single` | `…`, or `:dots` for `...`, or `:tilde` for `~`. |
@@ -71,7 +71,7 @@ demo/main.stet prints an accounting statement with spans, grouped headings and a
 - `BadMeasure { character, width }` if your measure gives a negative width, one of 2^32 or more, or anything but 1 for a space.
 
 ## How it behaves
-**Widths.** A column's minimum is its `min_width`, or more if its cells need it for their widest character, their ellipsis or their numbers. Each column starts there, and the remaining width is handed out by weight: first so that words needn't be cut, then up to the preferences, and then to fill the table if you asked. Set `min_width` if you'd rather be refused than see a very narrow column.
+**Widths.** A column's minimum is its `min_width`, or more if its cells need it for their widest character, their ellipsis or their numbers. Each column starts there, and the remaining width is handed out by weight, in rounds: first so that words needn't be cut, then up to the preferences, and then to fill the table if you asked. Set `min_width` if you'd rather be refused than see a very narrow column.
 
 **Spans.** A span reaches down and to the right. The functions of the places that it covers aren't called. If it wants more width than its columns have, those with no `preferred_width` share the rest by weight. If it wants more height, its last row grows.
 
@@ -86,26 +86,27 @@ fn east_asian(character: Str) -> Int {
 }
 ```
 
-**Control characters.** A line break of any kind starts a line, and a tab is four spaces. Other controls are shown and not obeyed, as `␛` or `�`, so cells can hold untrusted text but not color codes.
+**Control characters.** A line break of any kind starts a line, and a tab is four spaces. Other controls are shown and not obeyed, as `␛` or `�`, so a cell can't command the terminal, and can't hold color codes. Right-to-left letters and the invisible direction marks (U+200E, U+200F and U+061C) are left as they are, so a viewer that reorders text may swap the columns beside them.
 
-**Size.** A million rows of four wrapped or truncated columns took about 5 seconds and 1.3 GB.
+**Size.** A million rows of four wrapped or truncated columns took about 5 seconds and 1.3 GB, and 20 rows of 100,000 columns about a second.
 
 ## What's proved and what's tested
 These are proved for any measure, of every call that returns or is refused:
-- **The lines that `render` returns are equally wide.** They're within `max_width`, and exactly that wide with `should_fill`.
+- **The lines that `render` returns are equally wide.** They're within `max_width`, and exactly that wide with `should_fill`. A table with columns has a line for each row and for its header.
 - **Column boundaries line up.** Wherever no span covers a boundary, each line has an upright stroke or a junction there, with the same width of text before it.
-- Every column gets its `min_width`, and every cell the least that it needs, counting the gaps that it spans. That's its widest character other than a space if it wraps, or the narrower of its text and the ellipsis if it's truncated, and in a decimal cell also each number as it's padded.
+- Every column gets its `min_width`, and every cell the least that it needs, counting the gaps that it spans. That's its widest character other than a space if it wraps, or the narrower of its text and the ellipsis if it's truncated.
 - A table is refused as too narrow just when no widths could do that, and the width that it reports is the least at which some do.
 - A column is narrower than its preference only if the table takes all of `max_width`. It's wider than its `preferred_width` only to meet a minimum, to fill the table or under a span.
 - A line that fits its cell is never wrapped or truncated.
-- Wrapping a line puts each character, in order, on exactly one line, except for spaces that it drops, and every such line fits. Truncating one keeps as many whole characters as leave room for the ellipsis, less any spaces at their end, and adds the ellipsis.
+- Wrapping a line puts each character, in order, on exactly one line, except for spaces that it drops, and every such line fits. Truncating one keeps as many whole characters as leave room for the ellipsis, less any spaces at their end, and adds the ellipsis. A fitted cell holds just those lines, in order.
 - No two cells overlap.
 
 Where the proofs stop:
-- To a proof, a line's width is the sum of what your measure gave for the pieces that it was built from. That each piece is a character with its accents, and that none joins its neighbor in the finished line, is only tested. So are the built-in measure, and which characters count as spaces.
+- To a proof, a line's width is the sum of what your measure gives for some way of cutting it into pieces. That the pieces are its characters, each with its accents, is only tested. So are the built-in measure, and which characters count as spaces.
 - They take the cells as they've been placed. That each is where its `Span` or its group says, with its column's text and settings, is only tested, and so is when `BadSpan` and `BadMeasure` are reported.
-- The first two rules are claimed of what `render` returns. The others are claimed of its steps, and that it hands each step's answer on to the next is only tested.
-- They don't say that a cell's fitted lines are all drawn, in order and aligned, or which junction is drawn. Those are only tested, as are line breaks and controls in the text, where a wrapped line breaks, weights, rules above rows, and lining up decimal marks.
+- The first two rules, and `min_width`, are claimed of what `render` draws. The others are claimed of its steps, and that it hands each step's answer on to the next is only tested.
+- They don't say that a cell's fitted lines are all drawn, in order and aligned, or which junction is drawn. Those are only tested, as are line breaks and controls in the text, where a wrapped line breaks, weights, and rules above rows.
+- Finding a cell's numbers, lining up their marks and asking for room to show them whole are only tested.
 - They don't rule out a panic. That a line's graphemes make up all of it, that cells are placed from the top down, and that each line fits its cell as it's drawn, are checked on every call.
 
-The tests generate tables of awkward text, with spans, groups and rules, in all seven border styles and under four measures. They read the output back, and compare it with a separate model of the least width, the preferences and each cell's text. A script builds the example above in a project of its own.
+The tests generate tables of awkward text, with spans, groups and rules, in all seven border styles and under four measures. They read the output back, and compare it with a separate model of the least width, the preferences and each cell's text. They also generate amounts in five locales, bad spans, and widths and weights of any size. A script builds the example above in a project of its own.

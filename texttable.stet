@@ -78,7 +78,8 @@ pub data Column<Row> {
   // With none, the column prefers the width of its longest line.
   preferred_width: Width? = none,
 
-  // The column's share of the width that's handed out. With 0, it gets only what no other wants.
+  // The column's share of the width that's handed out. With 0, it comes after the others each time:
+  // to keep its words whole, to reach its preference, and to fill the table.
   weight: Width = 1,
 }
 
