@@ -51,8 +51,9 @@ spec fn are_in_order(widths: [Size], under: [Size], over: [Size], targets: [Size
     and every at, width in widths { width <= under[at] <= over[at] <= max(width, targets[at]) }
 }
 
-// Returns the columns' widths at the last level where they fit in the total, and at the next. If
-// their targets fit, it returns those for both.
+// As a common level rises, each column gains in step with its weight. This returns their widths at
+// the last level where they fit in the total, and at the next. If their targets fit, it returns
+// those for both.
 fn bracket(
   widths: [Size],
   targets: [Size],
