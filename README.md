@@ -77,6 +77,8 @@ demo/main.stet prints an accounting statement with spans, grouped headings and a
 
 **Decimals.** In a `:decimal` cell, a line with a digit lines up on its mark, or on the end of its first number if it has no mark, so `(1,200)`, `5%` and `3.25` all agree. Such a line is never wrapped or truncated, so give a note that has digits in it another `align` through its `Span`. Other lines are aligned right.
 
+A line with several numbers lines up on the first that has a mark, or else on the first. So `1,200 (5.5%)` lines up on `5.5`, and the percentage belongs in a column of its own.
+
 **Measures.** The built-in one makes Chinese, Japanese, Korean and emoji 2 wide, and combining marks 0. A line is as wide as the sum of its characters. Your own measure also applies to the borders and the ellipsis, which some terminals draw wide:
 
 ```stet
