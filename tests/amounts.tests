@@ -101,3 +101,15 @@ test "nothing that's written before an amount moves a mark that has digits on bo
   head = "{sign}{if ends_in_mark { mark } else { "" }}{grouped(whole, locale)}"
   expect_lined_up([reference, Halves { head, tail: "{mark}{fraction}" }], locale, false)
 }
+
+test "a line with several amounts lines up on the first that has a mark, or else on the first" (
+  amounts: [Amount; 3],
+  locale: Locale,
+) {
+  halves = amounts.map(amount => amount.written(locale))
+  chosen = halves.find_where(each => each.tail.starts_with("{locale.mark}")) else 0
+  before = halves[..chosen].map(each => "{joined(each)} to ").join("")
+  after = halves[chosen + 1..].map(each => " to {joined(each)}").join("")
+  line = Halves { head: before + halves[chosen].head, tail: halves[chosen].tail + after }
+  expect_lined_up([reference, line], locale, false)
+}

@@ -52,6 +52,19 @@ test "a number that begins with its mark lines up on it, though another number f
   expect amounts().render(rows_of([".85{rest}", "10"]))[0] == "  .85{rest}"
 }
 
+test "a line with several numbers lines up on the first mark, even with no digit after it" {
+  expect amounts().render(rows_of(["Q1: 12.", "12 (see 3.4)", "1. 12.50", "100.25"])) == [
+    "   Q1: 12.      ",
+    "12 (see 3.4)    ",
+    "        1. 12.50",
+    "      100.25    ",
+  ]
+}
+
+test "an amount with a percentage beside it lines up on the percentage" {
+  expect amounts().render(rows_of(["1,200 (5.5%)", "3.25"])) == ["1,200 (5.5%)", "       3.25 "]
+}
+
 test "a letter ends a whole number, though a digit follows it" {
   expect amounts().render(rows_of(["3x4", "10"])) == [" 3x4", "10  "]
 }
