@@ -1,0 +1,49 @@
+// Where the lines of a wrapped cell break.
+import texttable { Table, TooNarrow }
+import ./helpers { Texts, titled }
+
+// Returns the lines of one cell, without the spaces that pad them.
+fn wrapped(text: Str, width: Int) -> List<Text> {
+  sheet = Table { ..titled([""]), border: :blank, max_width: width }
+  sheet.render([[text]]).map(line => "{line.trim_end()}")
+}
+
+test "a number or a word after a Chinese or Japanese letter is kept whole" {
+  expect wrapped("合計1,200,000円", 10) == ["合計", "1,200,000", "円"]
+  expect wrapped("使用Windows系统", 8) == ["使用", "Windows", "系统"]
+  expect wrapped("サーバーError", 10) == ["サーバー", "Error"]
+}
+
+test "punctuation stays with the letter before it" {
+  expect wrapped("合計：1,200円", 8) == ["合計：", "1,200円"]
+  expect wrapped("(税込)1,200", 7) == ["(税込)", "1,200"]
+  expect wrapped("完了。Next", 5) == ["完", "了。", "Next"]
+}
+
+test "a sign or an opening bracket stays with what follows it" {
+  sign = each("-", "▲", "$")
+  expect wrapped("残高{sign}1,200", 6) == ["残高", "{sign}1,200"]
+  expect wrapped("詳細(see note)", 7) == ["詳細", "(see", "note)"]
+}
+
+test "a wide comma between digits is no place to break" {
+  expect wrapped("計１，２００円", 10) == ["計", "１，２００", "円"]
+}
+
+test "a no-break space holds a number to the letter before it" {
+  expect wrapped("合計\u{a0}1,200", 8) == ["合", "計\u{a0}1,200"]
+}
+
+test "columns get the width that keeps such numbers whole, but their minimums ignore them" {
+  sheet = titled(["", ""])
+  rows: List<Texts> = [["振込手数料1,200,000円", "請求書INV20270106を送付"]]
+  expect Table { ..sheet, max_width: 10 }.render(rows) fails TooNarrow { needed: 11, available: 10 }
+  expect Table { ..sheet, max_width: 27 }.render(rows) == [
+    "┌───────────┬─────────────┐",
+    "│ 振込手数  │ 請求書      │",
+    "│ 料        │ INV20270106 │",
+    "│ 1,200,000 │ を送付      │",
+    "│ 円        │             │",
+    "└───────────┴─────────────┘",
+  ]
+}
