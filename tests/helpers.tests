@@ -11,3 +11,9 @@ pub fn titled(titles: [Str]) -> Table<Texts> {
     columns: List.filled_by(titles.size, at => Column { title: titles[at], text: text_at(_, at) }),
   }
 }
+
+// Returns the lines of one wrapped cell, without the spaces that pad them.
+pub fn wrapped(text: Str, width: Int) -> List<Text> {
+  sheet = Table { ..titled([""]), border: :blank, max_width: width }
+  sheet.render([[text]]).map(line => "{line.trim_end()}")
+}

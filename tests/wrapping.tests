@@ -1,12 +1,6 @@
 // Where the lines of a wrapped cell break.
 import texttable { Table, TooNarrow }
-import ./helpers { Texts, titled }
-
-// Returns the lines of one cell, without the spaces that pad them.
-fn wrapped(text: Str, width: Int) -> List<Text> {
-  sheet = Table { ..titled([""]), border: :blank, max_width: width }
-  sheet.render([[text]]).map(line => "{line.trim_end()}")
-}
+import ./helpers { Texts, titled, wrapped }
 
 test "a number or a word after a Chinese or Japanese letter is kept whole" {
   expect wrapped("合計1,200,000円", 10) == ["合計", "1,200,000", "円"]
