@@ -1,7 +1,7 @@
 # Notes
 
 ## Open questions about the spec
-- **May a line break after a Chinese or Japanese letter, before a Latin word or a number?** Taken as no, so `合計1,200,000円` is cut inside its number at a width of 10. The alternative is to break there too, as Unicode's line breaking does.
+- **Is the half-width `ｰ` the same as `ー` when a line breaks?** Taken as yes, so `ｾﾝﾀｰ1,200` breaks before its number, and not before the `ｰ`. Other forms of the listed signs, such as `｡ ､ ＋ －`, aren't taken to be listed, so `残高－1,200` has no place to break after `高`.
 
 ## Rules that must always hold
 1. Every line of my table is equally wide, under the measure that I chose.
@@ -11,6 +11,7 @@
 5. The table is never wider than I allowed, and no column is narrower than its minimum.
 6. If the minimums can't fit, I'm refused and told the width needed. That width works, and no smaller one does.
 7. The decimal marks of a column line up, and no number there is cut.
+8. Wrapping cuts a word or a number, meaning the text between two neighboring places where a line may break, only if it's wider than its cell.
 
 ## Other rules
 - The measure is asked about one character as a person sees it (a grapheme), and must give a space 1, since lines are padded with spaces.
@@ -18,7 +19,12 @@
 - A decimal-aligned number is never cut, since part of an amount reads as another amount. The table is refused instead.
 - A line with several numbers lines up on the first that has a mark, or else on the first. A mark that follows a digit is that number's, even with no digit after it, as in `Q1: 12.`.
 - Whitespace at the end of a cell's line is dropped, except for no-break spaces, and a line break at the very end of a cell adds no line.
-- Lines break at whitespace other than no-break spaces, after a zero-width space, and before a Chinese or Japanese letter or opening bracket. A word that's wider than its cell is cut between characters, with no hyphen.
+- Lines break at whitespace other than no-break spaces, after a zero-width space, and before a Chinese or Japanese letter or a wide opening bracket, unless that follows a no-break space or an opening bracket or quotation mark. A word that's wider than its cell is cut between characters, with no hyphen.
+- A line may also break where both of these hold:
+  - Before the place comes a Chinese or Japanese letter, alone or followed by any run of closing brackets, closing quotation marks, or `ー 。 、 ， ： ； ！ ？ :`.
+  - After it comes a letter other than `ー` or a digit, of any script, or a currency sign, an opening bracket, an opening quotation mark, or one of `+ - − ▲ △`.
+- A Chinese or Japanese letter is any character of the Han, Hiragana or Katakana script, so `々` and `〇` count. Brackets may be narrow or wide. The straight quotes `"` and `'` neither open nor close, and nor do `<` and `>`.
+- Each place where a line may break also ends a word when columns are given width so that words needn't be cut.
 - Indentation stays on a wrapped line's first part, if the first word fits after it.
 - An accent with no letter, or a sign such as U+0600 with nothing after it, is shown on a no-break space, so that it can't join the padding or a border.
 - Direction overrides, embeddings and isolates are shown as U+FFFD. Right-to-left text isn't reordered.

@@ -73,6 +73,8 @@ demo/main.stet prints an accounting statement with spans, grouped headings and a
 ## How it behaves
 **Widths.** A column's minimum is its `min_width`, or more if its cells need it for their widest character, their ellipsis or their numbers. Each column starts there, and the remaining width is handed out by weight, in rounds: first so that words needn't be cut, then up to the preferences, and then to fill the table if you asked. Set `min_width` if you'd rather be refused than see a very narrow column.
 
+**Wrapping.** A line breaks at whitespace, after a zero-width space, before a Chinese or Japanese letter, and between such a letter and a word or a number that follows it. Closing punctuation stays with the letter, and a sign or an opening bracket with what follows, so `合計：-1,200円` can break on either side of `計：` and before `円`. The text between two such places is cut only if it's wider than its cell. This is a simple rule, and not all of Unicode's line breaking: it doesn't break after a hyphen, for example, and a line may begin with a small kana. NOTES.md has it in full.
+
 **Spans.** A span reaches down and to the right. The functions of the places that it covers aren't called. If it wants more width than its columns have, those with no `preferred_width` share the rest by weight. If it wants more height, its last row grows.
 
 **Decimals.** In a `:decimal` cell, a line with a digit lines up on its mark, or on the end of its first number if it has no mark, so `(1,200)`, `5%` and `3.25` all agree. Such a line is never wrapped or truncated, so give a note that has digits in it another `align` through its `Span`. Other lines are aligned right.
@@ -111,4 +113,4 @@ Where the proofs stop:
 - Finding a cell's numbers, lining up their marks and asking for room to show them whole are only tested.
 - They don't rule out a panic. That a line's graphemes make up all of it, that cells are placed from the top down, and that each line fits its cell as it's drawn, are checked on every call.
 
-The tests generate tables of awkward text, with spans, groups and rules, in all seven border styles and under four measures. They read the output back, and compare it with a separate model of the least width, the preferences and each cell's text. They also generate amounts in five locales, bad spans, and widths and weights of any size. A script builds the example above in a project of its own.
+The tests generate tables of awkward text, with spans, groups and rules, in all seven border styles and under four measures. They read the output back, and compare it with a separate model of the least width, the preferences and each cell's text. They compare where lines break, in Chinese, Japanese and other text, with another model. They also generate amounts in five locales, bad spans, and widths and weights of any size. A script builds the example above in a project of its own.

@@ -97,6 +97,7 @@ pub fn Ruler.characters(self, line: Str) -> List<Character> {
   claim if succeeds { @has_width(line.bytes, result.sum(each => each.width)) }
 
   var characters = List<Character>(), start = 0, previous = ' '
+  var is_after_letter = false  // A Chinese or Japanese one, with any punctuation that trails it.
   characters.reserve(line.size)
   for grapheme in unicode.graphemes(line) {
     invariant start <= line.size and _rest.rest == line.bytes[start..]
@@ -111,8 +112,9 @@ pub fn Ruler.characters(self, line: Str) -> List<Character> {
       base = Character { ..base, end, width: base.width + width, is_space: false }
     } else {
       is_space = grapheme.size == first.utf8_size() and is_breaking_space(first)
-      starts_word = is_word_boundary(previous, first)
+      starts_word = is_word_boundary(previous, first) or (is_after_letter and can_lead(first))
       characters.push(Character { start, end, width, is_space, starts_word })
+      is_after_letter = is_chinese_or_japanese(first) or (is_after_letter and can_trail(first))
     }
 
     start = end
@@ -152,8 +154,30 @@ fn is_word_boundary(before: Char, after: Char) -> Bool {
 
   if is_opening(before) or (before.is_space() and not is_breaking_space(before)) { return false }
   is_wide_opening = is_opening(after) and unicode.char_width(after) == 2
-  is_wide_opening or unicode.script(after) is :han | :hiragana | :katakana
+  is_wide_opening or is_chinese_or_japanese(after)
 }
+
+fn is_chinese_or_japanese(c: Char) -> Bool {
+  Int(c) > 127 and unicode.script(c) is :han | :hiragana | :katakana
+}
+
+// Whether this stays with a Chinese or Japanese letter before it, and lets a line break after it.
+fn can_trail(c: Char) -> Bool {
+  is_long_vowel(c)
+    or c is '。' | '、' | '，' | '：' | '；' | '！' | '？' | ':'
+    or unicode.category(c) is :close_punctuation | :final_punctuation
+}
+
+// Whether this begins a word or a number, when it comes after a Chinese or Japanese letter.
+fn can_lead(c: Char) -> Bool {
+  (unicode.is_letter(c) and not is_long_vowel(c))
+    or unicode.category(c) is :decimal_number | :currency_symbol
+    or is_opening(c)
+    or c is '+' | '-' | '−' | '▲' | '△'
+}
+
+// Unicode calls this mark a letter, and gives it no script. The second is its half-width form.
+fn is_long_vowel(c: Char) -> Bool { c is 'ー' | 'ｰ' }
 
 fn is_opening(c: Char) -> Bool {
   unicode.category(c) is :open_punctuation | :initial_punctuation

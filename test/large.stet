@@ -43,7 +43,7 @@ fn main() {
   tall.columns[0].span = down(_, size / 10)
   time("one tall span", tall, size / 10)
 
-  for text in ["word ", "x", "e\u{301}", "🇳", "日", " \u{301}", "1.", "\n"] {
+  for text in ["word ", "x", "e\u{301}", "🇳", "日", "日）1", " \u{301}", "1.", "\n"] {
     time(
       "one long cell",
       Table<Int> { columns: [Column { text: repeated(_, text, size) }], max_width: 40 },

@@ -8,6 +8,11 @@ test "a number or a word after a Chinese or Japanese letter is kept whole" {
   expect wrapped("サーバーError", 10) == ["サーバー", "Error"]
 }
 
+test "the half-width long vowel mark stays with its letter, as the wide one does" {
+  expect wrapped("ｾﾝﾀｰ1,200", 5) == ["ｾﾝﾀｰ", "1,200"]
+  expect wrapped("ｾﾝﾀｰ", 3) == ["ｾﾝ", "ﾀｰ"]
+}
+
 test "punctuation stays with the letter before it" {
   expect wrapped("合計：1,200円", 8) == ["合計：", "1,200円"]
   expect wrapped("(税込)1,200", 7) == ["(税込)", "1,200"]
