@@ -46,3 +46,13 @@ test "columns get the width that keeps such numbers whole, but their minimums ig
     "└───────────┴─────────────┘",
   ]
 }
+
+test "one space of indentation gives way, so that the word after it isn't cut" {
+  indent = each(" ", "\u{3000}")
+  expect wrapped("{indent}1,200,000円", 9) == ["1,200,000", "円"]
+  expect wrapped("{indent}1,200円", 7) == ["{indent}1,200", "円"]
+}
+
+test "with no Chinese or Japanese letter, one space of indentation stays with its word" {
+  expect wrapped(" abcd", 4) == [" abc", "d"]
+}
