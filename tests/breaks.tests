@@ -51,7 +51,8 @@ fn words_of(line: [Symbol]) -> List<Word> {
 }
 
 // A word goes on the last line if it fits there, and otherwise starts one. So it's cut only if it's
-// wider than the cell.
+// wider than the cell. This leaves out the exception to rule 8, for a line with no Chinese or
+// Japanese letter that's indented by one space.
 fn expected_lines(text: [Symbol], width: Int) -> List<Text> {
   var lines = List<Text>(), line = List<Symbol>()
   for word in words_of(text) {
@@ -90,6 +91,19 @@ test "a word is cut only if it's wider than its cell, and goes on the first line
   width: CellWidth,
 ) {
   text = [latin] + picks.map(pick => pick.symbol())
+  expect wrapped(text_of(text), width) == expected_lines(text, width)
+}
+
+type Indent = Int where 0 <= it <= 2
+
+test "indentation stays only if the first word fits after it" (
+  indent: Indent,
+  example: u8,
+  picks: List<Pick>,
+  width: CellWidth,
+) {
+  spaces = List.filled(indent, Pick { kind: :space, example }.symbol())
+  text = spaces + picks.map(pick => pick.symbol()) + [han]
   expect wrapped(text_of(text), width) == expected_lines(text, width)
 }
 
