@@ -1,6 +1,7 @@
 # Notes
 
 ## Open questions about the spec
+- **Should one space of indentation give way in a line with no Chinese or Japanese letter?** Today `" abcd"` in a cell 4 wide gives `" abc"` and `"d"`. Rule 8 forbids that cut, but a table with no such letter has to come out exactly as before. Taken as no, line by line, so that a cell doesn't wrap differently for what's in another. For yes, drop the last condition of `is_droppable_indent` in parts/characters.stet.
 - **Is the half-width `ｰ` the same as `ー` when a line breaks?** Taken as yes, so `ｾﾝﾀｰ1,200` breaks before its number, and not before the `ｰ`. Other forms of the listed signs, such as `｡ ､ ＋ －`, aren't taken to be listed, so `残高－1,200` has no place to break after `高`.
 
 ## Rules that must always hold
@@ -11,7 +12,7 @@
 5. The table is never wider than I allowed, and no column is narrower than its minimum.
 6. If the minimums can't fit, I'm refused and told the width needed. That width works, and no smaller one does.
 7. The decimal marks of a column line up, and no number there is cut.
-8. Wrapping cuts a word or a number, meaning the text between two neighboring places where a line may break, only if it's wider than its cell.
+8. Wrapping cuts a word or a number, meaning the text between two neighboring places where a line may break, only if it's wider than its cell. In a line with no Chinese or Japanese letter, a lone space of indentation counts as part of the first word.
 
 ## Other rules
 - The measure is asked about one character as a person sees it (a grapheme), and must give a space 1, since lines are padded with spaces.
@@ -25,7 +26,7 @@
   - After it comes a letter other than `ー` or a digit, of any script, or a currency sign, an opening bracket, an opening quotation mark, or one of `+ - − ▲ △`.
 - A Chinese or Japanese letter is any character of the Han, Hiragana or Katakana script, so `々` and `〇` count. Brackets may be narrow or wide. The straight quotes `"` and `'` neither open nor close, and nor do `<` and `>`.
 - Each place where a line may break also ends a word when columns are given width so that words needn't be cut.
-- Indentation stays on a wrapped line's first part, if the first word fits after it.
+- Indentation stays on a wrapped line's first part, if the first word fits after it, and is otherwise dropped, except as rule 8 says.
 - An accent with no letter, or a sign such as U+0600 with nothing after it, is shown on a no-break space, so that it can't join the padding or a border.
 - Direction overrides, embeddings and isolates are shown as U+FFFD. Right-to-left text isn't reordered.
 - The direction marks U+200E, U+200F and U+061C are left as they are, since Arabic and Hebrew amounts are written with them.
