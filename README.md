@@ -103,13 +103,14 @@ These are proved for any measure, of every call that returns or is refused:
 - A column is narrower than its preference only if the table takes all of `max_width`. It's wider than its `preferred_width` only to meet a minimum, to fill the table or under a span.
 - A line that fits its cell is never wrapped or truncated.
 - Wrapping a line puts each character, in order, on exactly one line, except for spaces that it drops, and every such line fits. Truncating one keeps as many whole characters as leave room for the ellipsis, less any spaces at their end, and adds the ellipsis. A fitted cell holds just those lines, in order.
+- A wrapped line ends inside a word only if no place to break was found in it, and the next character wouldn't fit. Finding those places is only tested.
 - No two cells overlap.
 
 Where the proofs stop:
 - To a proof, a line's width is the sum of what your measure gives for some way of cutting it into pieces. That the pieces are its characters, each with its accents, is only tested. So are the built-in measure, and which characters count as spaces.
 - They take the cells as they've been placed. That each is where its `Span` or its group says, with its column's text and settings, is only tested, and so is when `BadSpan` and `BadMeasure` are reported.
 - The first two rules, and `min_width`, are claimed of what `render` draws. The others are claimed of its steps, and that it hands each step's answer on to the next is only tested.
-- They don't say that a cell's fitted lines are all drawn, in order and aligned, or which junction is drawn. Those are only tested, as are line breaks and controls in the text, where a wrapped line breaks, weights, and rules above rows.
+- They don't say that a cell's fitted lines are all drawn, in order and aligned, or which junction is drawn. Those are only tested, as are line breaks and controls in the text, that a wrapped line takes as many words as fit, the width that's given to keep words whole, weights, and rules above rows.
 - Finding a cell's numbers, lining up their marks and asking for room to show them whole are only tested.
 - They don't rule out a panic. That a line's graphemes make up all of it, that cells are placed from the top down, and that each line fits its cell as it's drawn, are checked on every call.
 

@@ -21,6 +21,18 @@ spec fn only_spaces(characters: [Character], start: Int, end: Int) -> Bool {
   every at in max(start, 0)..min(end, characters.size) { characters[at].is_space }
 }
 
+// Whether a line that ends before this character would cut a word.
+spec fn is_inside_word(characters: [Character], at: Int) -> Bool {
+  0 < at < characters.size and not characters[at].is_space and not characters[at].starts_word
+}
+
+// Whether the line from start to end has no place to break, and no room for one more character.
+spec fn must_cut(characters: [Character], start: Int, end: Int, width: Size) -> Bool {
+  0 <= start <= end < characters.size
+    and (every at in start + 1..end { is_inside_word(characters, at) })
+    and width_of(characters[start..end + 1]) > width
+}
+
 spec fn end_of(runs: [Run]) -> Int {
   if runs.size == 0 { 0 } else { runs[runs.size - 1].end }
 }
@@ -81,6 +93,7 @@ fn count_before_spaces(characters: [Character]) -> Size {
 fn next_break(characters: [Character], width: Size) -> Size {
   claim result <= characters.size and width_of(characters[..result]) <= width
   claim result > 0 or characters.size == 0 or characters[0].width > width
+  claim if is_inside_word(characters, result) { must_cut(characters, 0, result, width) }
 
   fitting = count_fitting(characters, width)
   if fitting == characters.size { return fitting }
@@ -102,6 +115,12 @@ fn wrap_runs(characters: [Character], width: Size) -> List<Run> {
   }
 
   claim only_spaces(characters, end_of(result), characters.size)
+
+  // A word is cut only if it has a line to itself, and is still too wide.
+  claim every run in result {
+    if is_inside_word(characters, run.end) { must_cut(characters, run.start, run.end, width) }
+  }
+
   claim terminates
 
   var runs = List<Run>(), start = 0
