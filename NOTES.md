@@ -20,7 +20,7 @@
 - A decimal-aligned number is never cut, since part of an amount reads as another amount. The table is refused instead.
 - A line with several numbers lines up on the first that has a mark, or else on the first. A mark that follows a digit is that number's, even with no digit after it, as in `Q1: 12.`.
 - Whitespace at the end of a cell's line is dropped, except for no-break spaces, and a line break at the very end of a cell adds no line.
-- Lines break at whitespace other than no-break spaces, after a zero-width space, and before a Chinese or Japanese letter or a wide opening bracket, unless that follows a no-break space or an opening bracket or quotation mark. A word that's wider than its cell is cut between characters, with no hyphen.
+- Lines break at whitespace other than no-break spaces, after a zero-width space, and before a Chinese or Japanese letter or a wide opening bracket. They don't break before those two if a no-break space, an opening bracket or an opening quotation mark comes just before. A word that's wider than its cell is cut between characters, with no hyphen.
 - A line may also break where both of these hold:
   - Before the place comes a Chinese or Japanese letter, alone or followed by any run of closing brackets, closing quotation marks, or `ー 。 、 ， ： ； ！ ？ :`.
   - After it comes a letter other than `ー` or a digit, of any script, or a currency sign, an opening bracket, an opening quotation mark, or one of `+ - − ▲ △`.
