@@ -1,8 +1,8 @@
 # Notes
 
 ## Open questions about the spec
-- **Should one space of indentation give way in a line with no Chinese or Japanese letter?** Today `" abcd"` in a cell 4 wide gives `" abc"` and `"d"`. Rule 8 forbids that cut, but a table with no such letter has to come out exactly as before. Taken as no, line by line, so that a cell doesn't wrap differently for what's in another. For yes, drop the last condition of `is_droppable_indent` in parts/characters.stet.
-- **Is the half-width `ｰ` the same as `ー` when a line breaks?** Taken as yes, so `ｾﾝﾀｰ1,200` breaks before its number, and not before the `ｰ`. Other forms of the listed signs, such as `｡ ､ ＋ －`, aren't taken to be listed, so `残高－1,200` has no place to break after `高`.
+- **Should one space of indentation still count in the width that its word wants?** The ticket on pages speaks of an effect on that width, but also asks for what Chinese and Japanese lines already did, and there indentation of any size counts. Taken as yes, so `" abcd"` asks for 5, loses its space only if it gets less, and no column's width has changed. For no, leave a lone space out in `widest_word` in parts/fitting.stet, which would change Chinese and Japanese tables too.
+- **Is an empty line of a span "text on a rule's line"?** Taken as no. If the empty line of `"a\n\nc"` falls on the rule above a row that starts a page, it's left out with the rule. A line with any character on it stays, even an invisible one.
 
 ## Rules that must always hold
 1. Every line of my table is equally wide, under the measure that I chose.
@@ -12,7 +12,10 @@
 5. The table is never wider than I allowed, and no column is narrower than its minimum.
 6. If the minimums can't fit, I'm refused and told the width needed. That width works, and no smaller one does.
 7. The decimal marks of a column line up, and no number there is cut.
-8. Wrapping cuts a word or a number, meaning the text between two neighboring places where a line may break, only if it's wider than its cell. In a line with no Chinese or Japanese letter, a lone space of indentation counts as part of the first word.
+8. Wrapping cuts a word or a number, meaning the text between two neighboring places where a line may break, only if it's wider than its cell.
+9. Paging loses and repeats nothing: every line of text in my rows appears exactly once, in order, as far across as it does unpaged.
+10. No page is taller than I allowed, and a row, or a run of rows kept together or joined by spans, is split only if it wouldn't fit on a page of its own.
+11. Rules 1 to 8 hold across all the pages together, so every line is equally wide, and boundaries and decimal marks line up from page to page.
 
 ## Other rules
 - The measure is asked about one character as a person sees it (a grapheme), and must give a space 1, since lines are padded with spaces.
@@ -24,9 +27,10 @@
 - A line may also break where both of these hold:
   - Before the place comes a Chinese or Japanese letter, alone or followed by any run of closing brackets, closing quotation marks, or `ー 。 、 ， ： ； ！ ？ :`.
   - After it comes a letter other than `ー` or a digit, of any script, or a currency sign, an opening bracket, an opening quotation mark, or one of `+ - − ▲ △`.
+- The half-width `ｰ` counts as `ー`. Other forms of the listed signs, such as `｡ ､ ＋ －`, don't count, so `残高－1,200` has no place to break after `高`.
 - A Chinese or Japanese letter is any character of the Han, Hiragana or Katakana script, so `々` and `〇` count. Brackets may be narrow or wide. The straight quotes `"` and `'` neither open nor close, and nor do `<` and `>`.
 - Each place where a line may break also ends a word when columns are given width so that words needn't be cut.
-- Indentation stays on a wrapped line's first part, if the first word fits after it, and is otherwise dropped, except as rule 8 says.
+- Indentation stays on a wrapped line's first part, if the first word fits after it, and is otherwise dropped. When columns are given width, the first word asks for room for its indentation too.
 - An accent with no letter, or a sign such as U+0600 with nothing after it, is shown on a no-break space, so that it can't join the padding or a border.
 - Direction overrides, embeddings and isolates are shown as U+FFFD. Right-to-left text isn't reordered.
 - The direction marks U+200E, U+200F and U+061C are left as they are, since Arabic and Hebrew amounts are written with them.
@@ -38,5 +42,19 @@
 - Where columns have an equal right to a unit of width, the leftmost gets it.
 - Where a wide horizontal stroke can't fill a rule exactly, hyphens make up the rest, or spaces if the measure doesn't make a hyphen 1 wide.
 - A measure has to give usable widths for the style's glyphs and the ellipsis, even those that a table doesn't draw.
-- A table with no columns, or with neither rows nor a header, has no lines and is never refused.
+- A table with no columns, or with neither rows nor a header, has no lines and no pages, and is never refused.
 - Filling a `max_width` that no memory could hold is the caller's mistake, and gets no failure of its own.
+
+### Pages
+- Widths, wrapping, truncation, decimal alignment and each row's height are settled once for the whole table.
+- Each page has its frame, the whole header and at least one line of a row, with junctions that suit the cells on that page. Short pages aren't padded.
+- Of the places within its height, a page ends at the last one of the first kind that has any:
+  1. After the table's last row, or between two rows that are neither kept together nor joined by a span.
+  2. Between two rows that aren't kept together.
+  3. Between any two rows.
+  4. Between two lines of one row.
+- The run in rule 10 is all the rows between two places of the first kind. If it's too tall for a page, a span inside it may be split although that span alone would fit.
+- Two rows are kept together if either asks for it. Keeping with a row that doesn't exist means nothing.
+- A place between two rows comes before any rule there, and a row that starts a page loses its rule. If a span has text on that rule's line, the line stays as the row's first, with spaces in place of the rule, so it may be all that a page shows of the row.
+- A span that goes on from an earlier page doesn't make the row where it began one of this page's rows.
+- A height is refused only after the other failures, if it can't hold the frame, the header with its rule and one line of a row. A header with no rows is one page, with no row indexes, and needs just its unpaged height.
