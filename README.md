@@ -73,7 +73,7 @@ demo/main.stet prints an accounting statement with spans, grouped headings and a
 ## How it behaves
 **Widths.** A column's minimum is its `min_width`, or more if its cells need it for their widest character, their ellipsis or their numbers. Each column starts there, and the remaining width is handed out by weight, in rounds: first so that words needn't be cut, then up to the preferences, and then to fill the table if you asked. Set `min_width` if you'd rather be refused than see a very narrow column.
 
-**Wrapping.** A line breaks at whitespace, after a zero-width space, before a Chinese or Japanese letter, and between such a letter and a word or a number that follows it. Closing punctuation stays with the letter, and a sign or an opening bracket with what follows, so `合計：-1,200円` can break on either side of `計：` and before `円`. The text between two such places is cut only if it's wider than its cell, though in a line with no Chinese or Japanese letter, a lone space of indentation counts as part of the first word. This is a simple rule, and not all of Unicode's line breaking: it doesn't break after a hyphen, for example, and a line may begin with a small kana. NOTES.md has it in full.
+**Wrapping.** A line breaks at whitespace, after a zero-width space, before a Chinese or Japanese letter, and between such a letter and a word or a number that follows it. Closing punctuation stays with the letter, and a sign or an opening bracket with what follows, so `合計：-1,200円` can break on either side of `計：` and before `円`. The text between two such places is cut only if it's wider than its cell, and indentation is dropped if the first word doesn't fit after it. This is a simple rule, and not all of Unicode's line breaking: it doesn't break after a hyphen, for example, and a line may begin with a small kana. NOTES.md has it in full.
 
 **Spans.** A span reaches down and to the right. The functions of the places that it covers aren't called. If it wants more width than its columns have, those with no `preferred_width` share the rest by weight. If it wants more height, its last row grows.
 

@@ -114,7 +114,7 @@ pub fn Ruler.characters(self, line: Str) -> List<Character> {
       is_space = grapheme.size == first.utf8_size() and is_breaking_space(first)
       starts_word = is_word_boundary(previous, first)
         or (is_after_letter and can_lead(first))
-        or is_droppable_indent(characters, line)
+        or is_droppable_indent(characters)
       characters.push(Character { start, end, width, is_space, starts_word })
       is_after_letter = is_chinese_or_japanese(first) or (is_after_letter and can_trail(first))
     }
@@ -149,10 +149,8 @@ pub fn is_breaking_space(c: Char) -> Bool {
 fn is_spacing_mark(c: Char) -> Bool { Int(c) > 127 and unicode.category(c) is :spacing_mark }
 
 // Whether a line may break after its first characters, because they're a lone space. Wrapping can
-// already drop more than one. Text with no Chinese or Japanese letter keeps it, as NOTES.md says.
-fn is_droppable_indent(before: [Character], line: Str) -> Bool {
-  before.size == 1 and before[0].is_space and line.chars.any(is_chinese_or_japanese)
-}
+// already drop more than one.
+fn is_droppable_indent(before: [Character]) -> Bool { before.size == 1 and before[0].is_space }
 
 // Chinese and Japanese have no spaces, and break between any two letters, but not so as to strand a
 // bracket or a full stop.

@@ -51,8 +51,7 @@ fn words_of(line: [Symbol]) -> List<Word> {
 }
 
 // A word goes on the last line if it fits there, and otherwise starts one. So it's cut only if it's
-// wider than the cell. This leaves out the exception to rule 8, for a line with no Chinese or
-// Japanese letter that's indented by one space.
+// wider than the cell.
 fn expected_lines(text: [Symbol], width: Int) -> List<Text> {
   var lines = List<Text>(), line = List<Symbol>()
   for word in words_of(text) {
@@ -103,7 +102,7 @@ test "indentation stays only if the first word fits after it" (
   width: CellWidth,
 ) {
   spaces = List.filled(indent, Pick { kind: :space, example }.symbol())
-  text = spaces + picks.map(pick => pick.symbol()) + [han]
+  text = spaces + picks.map(pick => pick.symbol()) + [each(han, latin)]
   expect wrapped(text_of(text), width) == expected_lines(text, width)
 }
 

@@ -53,6 +53,15 @@ test "one space of indentation gives way, so that the word after it isn't cut" {
   expect wrapped("{indent}1,200円", 7) == ["{indent}1,200", "円"]
 }
 
-test "with no Chinese or Japanese letter, one space of indentation stays with its word" {
-  expect wrapped(" abcd", 4) == [" abc", "d"]
+test "one space of indentation gives way in a line with no Chinese or Japanese letter too" {
+  sheet = Table { ..titled([""]), border: :blank, max_width: 4 }
+  expect Table { ..sheet, max_width: 9 }.render([[" 1,200,000"]]) == ["1,200,000"]
+  expect sheet.render([[" abcd"]]) == ["abcd"]
+  expect sheet.render([[" ab cd"]]) == [" ab ", "cd  "]
+}
+
+test "a column asks for room to keep one space of indentation, in any script" {
+  rest = each("ef", "円")
+  sheet = Table { ..titled(["", ""]), border: :ascii, padding: 0, max_width: 10 }
+  expect sheet.render([[" abcd {rest}", "gh ij"]])[1..3] == ["| abcd|gh|", "|{rest}   |ij|"]
 }
