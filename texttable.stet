@@ -155,8 +155,19 @@ pub fn Table.render(self, rows: [Row]) -> List<Text> fails TooNarrow | BadSpan |
 
   claim if fails TooNarrow { needed, available } { @max_width == available and available < needed }
 
+  Layout { grid, column_widths, rules, pen } = @lay_out(rows) else return []
+  lines = drawing.draw(grid, column_widths, rules, pen)
+  proof @evenly_wide(lines, pen.ruler, Extent { width: pen.table_width(column_widths) })
+  lines
+}
+
+// All that's settled about a table before any of it is drawn.
+data Layout { grid: Grid, column_widths: List<Size>, rules: List<Bool>, pen: Pen }
+
+// Places the cells and fits them to their columns. Returns none for a table with no cells.
+fn Table.lay_out(self, rows: [Row]) -> Layout? {
   header_rows = @header_rows()
-  if @columns.is_empty() or header_rows + rows.size == 0 { return [] }
+  if @columns.is_empty() or header_rows + rows.size == 0 { return none }
 
   typesetter = Typesetter(Ruler(@measure), @ellipsis)
   var grid = Grid(header_rows + rows.size, @columns.size)
@@ -168,9 +179,7 @@ pub fn Table.render(self, rows: [Row]) -> List<Text> fails TooNarrow | BadSpan |
   column_widths = @negotiate_widths(grid, pen)
   grid.fit(column_widths, pen.gap(), typesetter)
   prove grid.is_measured(typesetter.ruler) and identical(pen.ruler, typesetter.ruler)
-  lines = drawing.draw(grid, column_widths, @rules(header_rows, rows), pen)
-  proof @evenly_wide(lines, typesetter.ruler, Extent { width: pen.table_width(column_widths) })
-  lines
+  Layout { grid, column_widths, rules: @rules(header_rows, rows), pen }
 }
 
 proof fn Table.evenly_wide(self, lines: [Text], ruler: Ruler, extent: Extent) {
