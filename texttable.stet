@@ -13,6 +13,7 @@ import ./parts/cells { Typesetter }
 import ./parts/characters { Ruler }
 import ./parts/drawing
 import ./parts/grid { Grid }
+import ./parts/pages
 import ./parts/widths { Demand, Room }
 
 // left, right, center or decimal. With decimal, each line that has a digit lines up on its decimal
@@ -34,6 +35,16 @@ pub type Width = characters.Width
 
 // The minimums don't fit in `available`. A max_width of `needed` is the least that works.
 pub type TooNarrow = widths.TooNarrow
+
+// A page of the height `available` can't hold the frame, the header and a line of a row. A height
+// of `needed` is the least that works.
+pub type TooShort = pages.TooShort
+
+// A page's `lines`, and the `rows` that it shows, which are none if the table has only a header.
+pub type Page = pages.Page
+
+// The indexes, from 0, of the `first` and the `last` row that a page shows any of.
+pub type RowRange = pages.RowRange
 
 // The measure gave `character` a `width` that isn't a Width, or gave the space one other than 1.
 pub type BadMeasure = characters.BadMeasure
@@ -159,6 +170,14 @@ pub fn Table.render(self, rows: [Row]) -> List<Text> fails TooNarrow | BadSpan |
   lines = drawing.draw(grid, column_widths, rules, pen)
   proof @evenly_wide(lines, pen.ruler, Extent { width: pen.table_width(column_widths) })
   lines
+}
+
+// Returns the table in pages of at most `height` lines. Each has the frame and the header, and the
+// columns are as wide as `render` makes them. A table with no cells has no pages.
+pub fn Table.render_pages(self, rows: [Row], height: Int) -> List<Page>
+    fails TooNarrow | BadSpan | BadMeasure | TooShort {
+  Layout { grid, column_widths, rules, pen } = @lay_out(rows) else return []
+  pages.draw(grid, column_widths, rules, pen, @header_rows(), height)
 }
 
 // All that's settled about a table before any of it is drawn.

@@ -5,7 +5,7 @@ import ./grid { Area, Grid, Placed, has_one_cell }
 
 // The rows on each side of a line of output. They're the same row for a line of text, and differ
 // for a rule. The top and the bottom of a frame have a row on one side only.
-data Band { above: Size?, below: Size? }
+pub data Band { above: Size?, below: Size? }
 
 // Whether a band has a row on at least one side, and its rows are the grid's.
 spec fn Band.is_within(self, grid: Grid) -> Bool {
@@ -14,7 +14,7 @@ spec fn Band.is_within(self, grid: Grid) -> Bool {
     and (@below else 0) < grid.row_count
 }
 
-type Drawing {
+pub data Drawing {
   grid: read Grid,
   pen: read Pen,
   widths: [Size],
@@ -86,7 +86,7 @@ pub fn draw(grid: Grid, widths: [Size], has_rule_above: [Bool], pen: Pen) -> Lis
 
 // Returns a band for each line of output, and each row's first line. A cell that spans rows uses
 // the lines of the rules that it crosses, and if it still lacks any, its last row grows.
-fn stack_rows(grid: Grid, has_rule_above: [Bool], pen: Pen) -> (List<Band>, List<Size>) {
+pub fn stack_rows(grid: Grid, has_rule_above: [Bool], pen: Pen) -> (List<Band>, List<Size>) {
   require grid.row_count > 0
   claim result.0.size >= grid.row_count and every band in result.0 { band.is_within(grid) }
 
@@ -124,7 +124,8 @@ spec fn Drawing.has_reached(self, line: [u8], band: Band, boundary: Int) -> Bool
     and is_lined_up(line, boundary, band, @grid, @widths, @pen)
 }
 
-fn Drawing.line(self, index: Size, band: Band) -> Text {
+// Draws the text that the cells have on a line of the whole table, between the rows of a band.
+pub fn Drawing.line(self, index: Size, band: Band) -> Text {
   claim if @is_ready(band) {
     @pen.ruler.has_width(result.bytes, @pen.table_width(@widths))
   }
@@ -198,6 +199,19 @@ fn Drawing.cell_across(self, band: Band, column: Size) -> Size? {
   if owner == @grid.owner(try band.below, column) { owner } else { none }
 }
 
+// Whether a line is a rule, with no text on it from the cells that cross it.
+pub fn Drawing.is_bare_rule(self, index: Size, band: Band) -> Bool {
+  if band.above == band.below { return false }
+  for column in 0..@widths.size {
+    owner = @cell_across(band, column) else continue
+    Placed { area, cell } = @grid.cells[owner]
+    line = cell.lines.get(index - @first_lines[area.top]) else continue
+    if not line.text.is_empty() { return false }
+  }
+
+  true
+}
+
 // Boundary n is to the left of column n, and the last is to the right of the last column.
 fn Drawing.add_boundary(self, edit out: Text, band: Band, boundary: Size) {
   claim if @is_ready(band) and @has_reached(old out.bytes, band, boundary) {
@@ -232,8 +246,8 @@ fn Drawing.padding_at(self, boundary: Size) -> Size {
   if @is_open_edge(boundary) { 0 } else { @pen.padding }
 }
 
-// Adds one of a cell's lines, or a blank once it has no more, with the padding on each side.
-fn Drawing.add_cell(self, edit out: Text, placed: Placed, index: Size) {
+// Adds one of a cell's lines, or a blank if it has no such line, with the padding on each side.
+fn Drawing.add_cell(self, edit out: Text, placed: Placed, index: Int) {
   claim if placed.cell.is_measured(@pen.ruler) {
     across = place_of(placed.area.right, @widths, @pen) - @end_of(placed.area.left)
     @pen.ruler.has_added(old out.bytes, out.bytes, across)

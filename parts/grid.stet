@@ -76,6 +76,15 @@ pub fn Grid.owner(self, row: Size, column: Size) -> Size {
   @owners[row * @column_count + column] else panic("a finished grid has no gaps")
 }
 
+// Whether a span joins a row to the one above it.
+pub fn Grid.is_joined_above(self, row: Size) -> Bool {
+  for column in 0..@column_count {
+    if @cells[@owner(row, column)].area.top < row { return true }
+  }
+
+  false
+}
+
 // Puts a cell at a place that isn't covered. Cells have to be added in reading order.
 pub fn Grid.add(edit self, row: Size, column: Size, rows: Int, columns: Int, take cell: Cell) {
   require row >= latest_row(@cells)

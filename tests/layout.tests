@@ -202,6 +202,8 @@ test "a character too wide for the table is refused before it can be wrapped" {
 test "each refusal says what's wrong" {
   expect "{TooNarrow { needed: 19, available: 18 }}"
     == "the table needs a width of 19, and has only 18"
+  expect "{texttable.TooShort { needed: 5, available: 4 }}"
+    == "a page needs a height of 5, and has only 4"
   expect "{BadMeasure { character: "é", width: -1 }}"
     == `the measure gives "é" the unusable width -1`
   expect [SpanProblem.empty, :past_edge, :overlap].map(
