@@ -30,6 +30,10 @@ pub type Border = borders.Border
 // What a truncated line ends with: single (…), dots (...) or tilde (~).
 pub type Ellipsis = cells.Ellipsis
 
+// Which rows a row should share a page with: the next (as a heading should), the previous (as a
+// total should), both or neither.
+pub type Keep = pages.Keep
+
 // A number from 0 to 2^32 - 1.
 pub type Width = characters.Width
 
@@ -111,6 +115,9 @@ pub data Table<Row> {
   // Says which rows have a rule above them, as a total does. The header always has one below it.
   has_rule_above: (fn(Row) -> Bool)? = none,
 
+  // Says which neighbors `render_pages` should keep each row with. With none, that's neither.
+  keep_with: (fn(Row) -> Keep)? = none,
+
   // Returns the width of one character, together with its accents (a grapheme). A line is as wide
   // as the sum of its characters.
   measure: fn(Str) -> Int = display_width,
@@ -177,7 +184,8 @@ pub fn Table.render(self, rows: [Row]) -> List<Text> fails TooNarrow | BadSpan |
 pub fn Table.render_pages(self, rows: [Row], height: Int) -> List<Page>
     fails TooNarrow | BadSpan | BadMeasure | TooShort {
   Layout { grid, column_widths, rules, pen } = @lay_out(rows) else return []
-  pages.draw(grid, column_widths, rules, pen, @header_rows(), height)
+  keeps = rows.map(row => if @keep_with is some(keep_of) { keep_of(row) } else { Keep.neither })
+  pages.draw(grid, column_widths, rules, pen, @header_rows(), keeps, height)
 }
 
 // All that's settled about a table before any of it is drawn.

@@ -4,6 +4,9 @@ import ./drawing { Band, Drawing }
 import ./grid { Grid }
 import ./paging { BodyLine, Seam, Stretch }
 
+// Which of its neighbors a row should share a page with.
+pub type Keep = neither | next | previous | both
+
 // The indexes, from 0, of the first and the last row that a page shows any of.
 pub data RowRange { first: Int, last: Int }
 
@@ -19,15 +22,16 @@ TooShort is Shown {
 }
 
 // The unpaged table, with a band for each of its lines. Pages take their lines from it.
-type Scroll { drawing: Drawing, bands: List<Band>, header_rows: Size }
+type Scroll { drawing: Drawing, bands: List<Band>, header_rows: Size, keeps: [Keep] }
 
-// `has_rule_above` has an item for each row.
+// `has_rule_above` has an item for each row of the grid, and `keeps` for each below the header.
 pub fn draw(
   grid: Grid,
   widths: [Size],
   has_rule_above: [Bool],
   pen: Pen,
   header_rows: Size,
+  keeps: [Keep],
   height: Int,
 ) -> List<Page> {
   require widths.size == grid.column_count > 0, grid.row_count > 0
@@ -39,7 +43,7 @@ pub fn draw(
   }
 
   (bands, first_lines) = drawing.stack_rows(grid, has_rule_above, pen)
-  scroll = Scroll { drawing: Drawing { grid, pen, widths, first_lines }, bands, header_rows }
+  scroll = Scroll { drawing: Drawing { grid, pen, widths, first_lines }, bands, header_rows, keeps }
   repeated = scroll.head() + scroll.foot()
   if height <= repeated { fail TooShort { needed: repeated + 1, available: height } }
   paging.split(scroll.body(), height - repeated).map(stretch => scroll.page(stretch))
@@ -70,7 +74,13 @@ fn Scroll.seam_after(self, index: Size) -> Seam {
   if index + 1 == @bands.size - @foot() { return :free }
   next = @row_at(index + 1)
   if next == @row_at(index) { return :in_row }
+  if @is_kept_with_above(next) { return :in_kept_rows }
   if @drawing.grid.is_joined_above(next) { :in_span } else { :free }
+}
+
+fn Scroll.is_kept_with_above(self, row: Size) -> Bool {
+  index = row - @header_rows
+  @keeps[index - 1] is :next | :both or @keeps[index] is :previous | :both
 }
 
 fn Scroll.page(self, stretch: Stretch) -> Page {

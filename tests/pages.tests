@@ -1,12 +1,20 @@
 // Examples of tables in pages.
-import texttable { BadMeasure, BadSpan, Column, Page, RowRange, Span, Table, TooNarrow, TooShort }
+import texttable {
+  BadMeasure, BadSpan, Column, Keep, Page, RowRange, Span, Table, TooNarrow, TooShort,
+}
 
 // `span` is the first column's.
-data Entry { texts: List<Text>, span: Span = Span {}, is_ruled: Bool = false }
+data Entry {
+  texts: List<Text>,
+  span: Span = Span {},
+  is_ruled: Bool = false,
+  keep: Keep = :neither,
+}
 
 fn text_at(entry: Entry, at: Size) -> Text { entry.texts[at] }
 fn span_of(entry: Entry) -> Span { entry.span }
 fn is_ruled(entry: Entry) -> Bool { entry.is_ruled }
+fn keep_of(entry: Entry) -> Keep { entry.keep }
 
 fn sheet_of(titles: [Str]) -> Table<Entry> {
   var columns =
@@ -65,6 +73,80 @@ test "each page has the frame and the header, and a row that starts one loses it
     "│ Total │ 1,216.25 │",
     "└───────┴──────────┘",
   ]
+}
+
+test "a total takes the row before it to its page, if the two fit on one" {
+  sheet = Table { ..statement(), keep_with: keep_of }
+  var rows = entries()
+  rows[3].keep = each(:previous, :both)
+  expect ranges(sheet.render_pages(rows, 6)) == [(0, 1), (2, 2), (3, 3)]
+  pages = sheet.render_pages(rows, 7)
+  expect ranges(pages) == [(0, 1), (2, 3)]
+  expect pages[0].lines == rent_and_tea
+  expect pages[1].lines == [
+    "┌───────┬──────────┐",
+    "│ Item  │   Amount │",
+    "├───────┼──────────┤",
+    "│ Ink   │    12    │",
+    "├───────┼──────────┤",
+    "│ Total │ 1,216.25 │",
+    "└───────┴──────────┘",
+  ]
+}
+
+const rent_and_tea: List<Text> = [
+  "┌───────┬──────────┐",
+  "│ Item  │   Amount │",
+  "├───────┼──────────┤",
+  "│ Rent  │ 1,200.5  │",
+  "│ Tea   │     3.75 │",
+  "└───────┴──────────┘",
+]
+
+test "a heading goes to the next row's page, where the header's rule suits it" {
+  rows = entries()[..2] + [
+    Entry { texts: ["Office"], span: Span { columns: 2 }, keep: :next },
+    Entry { texts: ["Ink\nblack", "12"] },
+  ]
+
+  pages = Table { ..statement(), keep_with: keep_of }.render_pages(rows, 7)
+  expect ranges(pages) == [(0, 1), (2, 3)]
+  expect pages[0].lines == rent_and_tea
+  expect pages[1].lines == [
+    "┌───────┬──────────┐",
+    "│ Item  │   Amount │",
+    "├───────┴──────────┤",
+    "│ Office           │",
+    "│ Ink   │    12    │",
+    "│ black │          │",
+    "└───────┴──────────┘",
+  ]
+}
+
+test "a span is split before rows that are kept together are" {
+  sheet = Table { ..sheet_of(["", ""]), border: :blank, keep_with: keep_of }
+  var rows = List.filled(5, Entry { texts: ["a", "b"] })
+  rows[1].keep = :next
+  rows[2].span = Span { rows: 3 }
+  expect ranges(sheet.render_pages(rows, 4)) == [(0, 0), (1, 4)]
+  expect ranges(sheet.render_pages(rows, 3)) == [(0, 0), (1, 3), (4, 4)]
+  expect sheet.render_pages(rows, 0) fails TooShort { needed: 1, available: 0 }
+}
+
+test "keeping with a row that doesn't exist means nothing" {
+  var rows = entries()
+  rows[0].keep = :previous
+  rows[3].keep = :next
+  height = each(5..10)
+  expect Table { ..statement(), keep_with: keep_of }.render_pages(rows, height)
+    == statement().render_pages(rows, height)
+}
+
+fn never_asked(_entry: Entry) -> Keep { panic("an unpaged table asked what to keep") }
+
+test "an unpaged table ignores what's kept together" {
+  expect Table { ..statement(), keep_with: never_asked }.render(entries())
+    == statement().render(entries())
 }
 
 fn span_over_rule(text: Str, height: Int) -> List<Page> {
