@@ -52,7 +52,7 @@ pub fn column_widths(sample: Sample, max_width: Int?) -> List<Int> {
 }
 
 // The rows on each side of a line. They're the same for a line of text, and differ for a rule.
-data Between { above: Int, below: Int }
+pub data Between { above: Int, below: Int }
 
 fn Sample.has_rule_above(self, row: Int) -> Bool {
   if row == 0 or row == @header_rows() + @body_rows() { return @has_frame() }
@@ -60,18 +60,18 @@ fn Sample.has_rule_above(self, row: Int) -> Bool {
 }
 
 // Each row's text begins on a line that has the gutter's marker, just after its rule if it has one.
-fn Sample.rows_beside(self, output: [Text]) -> List<Between> {
+pub fn rows_beside(sample: Sample, output: [Text]) -> List<Between> {
   var found = List<Between>(), row = -1
   for at, line in output {
     is_last_of_row = output.get(at + 1)?.contains(marker) else true
     if line.contains(marker) { row += 1 }
-    is_rule = is_last_of_row and not line.contains(marker) and @has_rule_above(row + 1)
-    if is_last_of_row { expect is_rule == @has_rule_above(row + 1) }
+    is_rule = is_last_of_row and not line.contains(marker) and sample.has_rule_above(row + 1)
+    if is_last_of_row { expect is_rule == sample.has_rule_above(row + 1) }
     found.push(Between { above: row, below: if is_rule { row + 1 } else { row } })
   }
 
-  expect row + 1 == @header_rows() + @body_rows()
-  expect (found[0].above == -1) == @has_frame()
+  expect row + 1 == sample.header_rows() + sample.body_rows()
+  expect (found[0].above == -1) == sample.has_frame()
   found
 }
 
@@ -118,7 +118,11 @@ pub data Seen { cell: Cell, lines: List<Text> }
 // the row of markers has that boundary, and nothing else but rules, padding and the cells' text.
 pub fn read_back(sample: Sample, max_width: Int?) -> List<Seen> {
   output = sample.render(max_width)
-  widths = column_widths(sample, max_width)
+  read_lines(sample, column_widths(sample, max_width), output, rows_beside(sample, output))
+}
+
+// Does the same for any lines of a sample, such as a page's, given the rows beside each.
+pub fn read_lines(sample: Sample, widths: [Int], output: [Text], rows: [Between]) -> List<Seen> {
   (thickness, gap) = (sample.thickness(), gap_width(sample))
   row_count = sample.header_rows() + sample.body_rows()
   var seen = sample.cells().map(cell => Seen { cell, lines: [] })
@@ -138,7 +142,7 @@ pub fn read_back(sample: Sample, max_width: Int?) -> List<Seen> {
     seen.push(Seen { cell, lines: [] })
   }
 
-  for at, Between { above, below } in sample.rows_beside(output) {
+  for at, Between { above, below } in rows {
     (over, under) = (owners(seen, above), owners(seen, below))
     var column = 0
     var reader = Reader {

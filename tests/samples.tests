@@ -1,5 +1,5 @@
 // Generated tables, made of the text and the measures that are likeliest to break one.
-import texttable { Align, Border, Column, Ellipsis, Overflow, Span, Table, TooNarrow }
+import texttable { Align, Border, Column, Ellipsis, Keep, Overflow, Span, Table, TooNarrow }
 import unicode
 
 // `shown` is what a reader should see of a piece, apart from whitespace.
@@ -111,7 +111,7 @@ pub data Cell {
 pub data Entry { text: Text, span: Span }
 
 // A place that a span covers has no entry.
-pub data Row { entries: List<Entry?>, is_ruled: Bool }
+pub data Row { entries: List<Entry?>, is_ruled: Bool, keep: Keep = :neither }
 
 pub fn text_of(pieces: [Piece]) -> Text { pieces.map(piece => piece.text).join("") }
 
