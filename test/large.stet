@@ -1,6 +1,6 @@
 // Renders large tables of several shapes, checks that their lines are equally wide, and times them.
-// Its argument is the number of rows in the longest.
-import texttable { Column, Span, Table }
+// Each is also put in pages. The argument is the number of rows in the longest.
+import texttable { Column, Keep, Span, Table }
 
 // Each takes seconds at most. Work that grew with the square of its size would take many minutes.
 const time_limit = 90s
@@ -9,6 +9,7 @@ fn number(row: Int) -> Text { "{row}" }
 fn amount(row: Int) -> Text { "{(row * 7919 % 1_000_003).with_commas()}.{row % 100}" }
 fn repeated(row: Int, text: Str, times: Int) -> Text { text.repeat(times + row % 3) }
 fn down(_row: Int, rows: Int) -> Span { Span { rows } }
+fn kept(_row: Int) -> Keep { :both }
 
 fn staggered(row: Int, column: Int, count: Int) -> Span {
   Span { columns: min(1 + row, count - column) }
@@ -23,6 +24,27 @@ fn time(name: Str, sheet: Table<Int>, row_count: Size) {
   if lines.any(line => texttable.display_width(line) != width) { panic("{name} is ragged") }
   if took > time_limit { panic("{name} took {took}") }
   Console.print("{name}: {lines.size} lines of width {width} in {took}")
+  time_pages(sheet, rows, width, 60)
+
+  // A page then has to look at all the places within its reach, however many there are.
+  together = Table { ..sheet, keep_with: kept }
+  time_pages(together, rows, width, 60)
+  time_pages(together, rows, width, lines.size / 2)
+}
+
+fn time_pages(sheet: Table<Int>, rows: [Int], width: Int, height: Int) {
+  start = Clock.monotonic()
+  pages = sheet.render_pages(rows, height)
+  took = Clock.monotonic() - start
+  for page in pages {
+    if page.lines.size > height { panic("a page is too tall") }
+    if page.lines.any(line => texttable.display_width(line) != width) { panic("a page is ragged") }
+  }
+
+  if pages.last()?.rows?.last != rows.size - 1 { panic("the last row is missing") }
+  if took > time_limit { panic("the pages took {took}") }
+  note = if sheet.keep_with is none { "" } else { ", all kept together," }
+  Console.print("  {pages.size} pages of height {height}{note} in {took}")
 }
 
 fn main() {
