@@ -193,6 +193,19 @@ data Layout { grid: Grid, column_widths: List<Size>, rules: List<Bool>, pen: Pen
 
 // Places the cells and fits them to their columns. Returns none for a table with no cells.
 fn Table.lay_out(self, rows: [Row]) -> Layout? {
+  spec least_rows = rows.size + if @has_headings() { 1 } else { 0 }
+
+  claim if succeeds { (result is none) == (@columns.is_empty() or least_rows == 0) }
+  claim if succeeds and result is some(Layout { grid, column_widths, pen, .. }) {
+    grid.row_count >= least_rows
+      and identical(pen.ruler.measure, @measure)
+      and grid.is_measured(pen.ruler)
+      and @meets_minimums(column_widths)
+      and @allows(pen.table_width(column_widths))
+  }
+
+  claim if fails TooNarrow { needed, available } { @max_width == available and available < needed }
+
   header_rows = @header_rows()
   if @columns.is_empty() or header_rows + rows.size == 0 { return none }
 
