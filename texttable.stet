@@ -183,9 +183,42 @@ pub fn Table.render(self, rows: [Row]) -> List<Text> fails TooNarrow | BadSpan |
 // columns are as wide as `render` makes them. A table with no cells has no pages.
 pub fn Table.render_pages(self, rows: [Row], height: Int) -> List<Page>
     fails TooNarrow | BadSpan | BadMeasure | TooShort {
+  // No page is empty, or taller than the user allowed.
+  claim if succeeds {
+    every page in result { 0 < page.lines.size <= height }
+  }
+
+  // The lines of all the pages are equally wide, and no wider than the user allowed.
+  claim if succeeds and not result.is_empty() { @are_even(result) }
+  claim before pages.draw(grid, _, _, pen, _, _, _) { grid.is_measured(pen.ruler) }
+  claim before pages.draw(widths: drawn) { @meets_minimums(drawn) }
+
+  // Only a table with no cells has no pages.
+  claim if succeeds {
+    result.is_empty() == (@columns.is_empty() or (rows.is_empty() and not @has_headings()))
+  }
+
+  claim if fails TooShort { needed, available } { available == height and available < needed }
+
   Layout { grid, column_widths, rules, pen } = @lay_out(rows) else return []
   keeps = rows.map(row => if @keep_with is some(keep_of) { keep_of(row) } else { Keep.neither })
-  pages.draw(grid, column_widths, rules, pen, @header_rows(), keeps, height)
+  drawn = pages.draw(grid, column_widths, rules, pen, @header_rows(), keeps, height)
+  proof @pages_evenly_wide(drawn, pen.ruler, Extent { width: pen.table_width(column_widths) })
+  drawn
+}
+
+spec fn Table.are_even(self, drawn: [Page]) -> Bool {
+  any ruler: Ruler {
+    identical(ruler.measure, @measure) and any extent: Extent {
+      @allows(extent.width) and every page in drawn { pages.has_width(page, extent.width, ruler) }
+    }
+  }
+}
+
+proof fn Table.pages_evenly_wide(self, drawn: [Page], ruler: Ruler, extent: Extent) {
+  require identical(ruler.measure, @measure), @allows(extent.width)
+  require every page in drawn { pages.has_width(page, extent.width, ruler) }
+  claim @are_even(drawn)
 }
 
 // All that's settled about a table before any of it is drawn.

@@ -44,7 +44,7 @@ spec fn shows_boundary(row: Int, boundary: Int, grid: Grid, pen: Pen) -> Bool {
 }
 
 // Whether a line has, each in its place, the first boundaries that the rows beside it show.
-spec fn is_lined_up(
+pub spec fn is_lined_up(
   line: [u8],
   count: Int,
   band: Band,
@@ -90,6 +90,11 @@ pub fn stack_rows(grid: Grid, has_rule_above: [Bool], pen: Pen) -> (List<Band>, 
   require grid.row_count > 0
   claim result.0.size >= grid.row_count and every band in result.0 { band.is_within(grid) }
 
+  // Each row has a line before the bottom of the frame.
+  claim every first in result.1 {
+    first < result.0.size - if pen.border.has_frame { 1 } else { 0 }
+  }
+
   var bands = List<Band>(), first_lines = List<Size>()
   if pen.border.has_frame { bands.push(Band { above: none, below: 0 }) }
   for row in 0..grid.row_count {
@@ -113,7 +118,7 @@ pub fn stack_rows(grid: Grid, has_rule_above: [Bool], pen: Pen) -> (List<Band>, 
 
 // Whether there's a width for each column, the cells' lines are measured, and the band is the
 // grid's.
-spec fn Drawing.is_ready(self, band: Band) -> Bool {
+pub spec fn Drawing.is_ready(self, band: Band) -> Bool {
   @widths.size == @grid.column_count > 0 and @grid.is_measured(@pen.ruler) and band.is_within(@grid)
 }
 

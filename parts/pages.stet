@@ -1,6 +1,7 @@
 // Draws a fitted grid in pages, each of which is a complete table.
 import ./borders { Pen }
-import ./drawing { Band, Drawing }
+import ./characters { Ruler }
+import ./drawing { Band, Drawing, is_lined_up }
 import ./grid { Grid }
 import ./paging { BodyLine, Seam, Stretch }
 
@@ -13,6 +14,10 @@ pub data RowRange { first: Int, last: Int }
 // `rows` is none only for the one page of a header with no rows.
 pub data Page { lines: List<Text>, rows: RowRange? }
 
+pub spec fn has_width(page: Page, width: Int, ruler: Ruler) -> Bool {
+  every line in page.lines { ruler.has_width(line.bytes, width) }
+}
+
 pub data TooShort { needed: Int, available: Int }
 
 TooShort is Shown {
@@ -23,6 +28,10 @@ TooShort is Shown {
 
 // The unpaged table, with a band for each of its lines. Pages take their lines from it.
 type Scroll { drawing: Drawing, bands: List<Band>, header_rows: Size, keeps: [Keep] }
+
+spec fn Scroll.is_ready(self) -> Bool {
+  every band in @bands { @drawing.is_ready(band) }
+}
 
 // `has_rule_above` has an item for each row of the grid, and `keeps` for each below the header.
 pub fn draw(
@@ -35,6 +44,26 @@ pub fn draw(
   height: Int,
 ) -> List<Page> {
   require widths.size == grid.column_count > 0, grid.row_count > 0
+  claim if succeeds {
+    not result.is_empty() and every page in result { 0 < page.lines.size <= height }
+  }
+
+  claim if succeeds and grid.is_measured(pen.ruler) {
+    every page in result { has_width(page, pen.table_width(widths), pen.ruler) }
+  }
+
+  // A height is refused just if it can't hold the lines above the rows, one more, and the bottom of
+  // the frame, or the whole table if that has no rows.
+  claim if drawing.stack_rows(grid, has_rule_above, pen) returns (bands, first_lines) {
+    least = if header_rows == grid.row_count {
+      bands.size
+    } else {
+      first_lines[header_rows] + if pen.border.has_frame { 2 } else { 1 }
+    }
+
+    fails == (height < least)
+      and if fails TooShort { needed, available } { needed == least and available == height }
+  }
 
   if header_rows == grid.row_count {
     lines = drawing.draw(grid, widths, has_rule_above, pen)
@@ -83,23 +112,73 @@ fn Scroll.is_kept_with_above(self, row: Size) -> Bool {
   @keeps[index - 1] is :next | :both or @keeps[index] is :previous | :both
 }
 
-fn Scroll.page(self, stretch: Stretch) -> Page {
+// A line of a page: the unpaged line that it's made from, and the rows beside it on the page.
+data Source { index: Size, band: Band }
+
+fn Scroll.sources(self, stretch: Stretch) -> List<Source> {
+  claim result.size == @head() + stretch.end - stretch.start + @foot()
+
+  // A page has the header's lines, and then the stretch's in order.
+  claim every at, source in result {
+    source.index == if at < @head() { at } else { at + stretch.start }
+  }
+
+  claim if @is_ready() {
+    every source in result { @drawing.is_ready(source.band) }
+  }
+
   head = @head()
   (start, end) = (head + stretch.start, head + stretch.end)
   (first, last) = (@row_at(start), @row_at(end - 1))
-  var lines = List<Text>()
-  lines.reserve(head + end - start + @foot())
-  for index, band in @bands[..head] {
-    below = if band.below == @header_rows { first } else { band.below }
-    lines.push(@drawing.line(index, Band { above: band.above, below }))
+  var sources = List<Source>()
+  for index in 0..head {
+    invariant every at, source in sources { source.index == at }
+
+    Band { above, below } = @bands[index]
+    band = Band { above, below: if below == @header_rows { first } else { below } }
+    sources.push(Source { index, band })
   }
 
   // The first line is drawn as its row's own, even if it's a rule's that has a span's text on it.
-  lines.push(@drawing.line(start, Band { above: first, below: first }))
-  for index in start + 1..end { lines.push(@drawing.line(index, @bands[index])) }
-  if @foot() > 0 {
-    lines.push(@drawing.line(end, Band { above: last, below: none }))
+  sources.push(Source { index: start, band: Band { above: first, below: first } })
+  for index in start + 1..end {
+    invariant sources.size == index - stretch.start
+    invariant every at, source in sources {
+      source.index == if at < head { at } else { at + stretch.start }
+    }
+
+    sources.push(Source { index, band: @bands[index] })
   }
 
-  Page { lines, rows: RowRange { first: first - @header_rows, last: last - @header_rows } }
+  if @foot() > 0 {
+    sources.push(Source { index: end, band: Band { above: last, below: none } })
+  }
+
+  sources
+}
+
+fn Scroll.page(self, stretch: Stretch) -> Page {
+  claim result.lines.size == @head() + stretch.end - stretch.start + @foot()
+  claim if @is_ready() {
+    has_width(result, @drawing.pen.table_width(@drawing.widths), @drawing.pen.ruler)
+  }
+
+  // Column boundaries are just where they are unpaged, wherever a span doesn't cover them.
+  claim if @is_ready() and @sources(stretch) returns sources {
+    result.lines.size == sources.size and every at, line in result.lines {
+      is_lined_up(
+        line.bytes,
+        @drawing.widths.size + 1,
+        sources[at].band,
+        @drawing.grid,
+        @drawing.widths,
+        @drawing.pen,
+      )
+    }
+  }
+
+  lines = @sources(stretch).map(source => @drawing.line(source.index, source.band))
+  first = @row_at(@head() + stretch.start) - @header_rows
+  last = @row_at(@head() + stretch.end - 1) - @header_rows
+  Page { lines, rows: RowRange { first, last } }
 }

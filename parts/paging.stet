@@ -12,7 +12,7 @@ pub table Seam | rank: Int {
 pub data BodyLine { seam: Seam, is_bare_rule: Bool } where seam is :in_row or not is_bare_rule
 
 // The lines from `start` up to, but without, `end`, which go on one page.
-pub data Stretch { start: Size, end: Size }
+pub data Stretch { start: Size, end: Size } where start < end
 
 spec fn end_of(pages: [Stretch]) -> Int { pages.last()?.end else 0 }
 
