@@ -1,5 +1,5 @@
 # texttable
-A Stet package that renders rows of any type as a text table. It has spans, multi-line cells, decimal alignment, borders and negotiated column widths, and every line that it returns is equally wide.
+A Stet package that renders rows of any type as a text table. It has spans, multi-line cells, decimal alignment, borders, negotiated column widths and pages, and every line that it returns is equally wide.
 
 Add it to your project with `stet add PATH/TO/THIS/FOLDER local/texttable`. Then give each column a named function that turns a row into text:
 
@@ -40,6 +40,72 @@ fn main() {
 
 demo/main.stet prints an accounting statement with spans, grouped headings and a total. Build it with `stet build demo/main.stet -o tmp/demo`, and try `tmp/demo 50`.
 
+## Pages
+`render_pages` also takes a height in lines. Each page is a complete table with the whole header, and the columns are the same on all of them. A page has its `lines`, and in `rows` the indexes, from 0, of the `first` and the `last` row that it shows any of.
+
+```stet
+import local/texttable { Column, Keep, Table }
+
+type Usd = Decimal(2)
+data Entry { item: Text, amount: Usd, is_total: Bool = false }
+
+fn item(entry: Entry) -> Text { entry.item }
+fn amount(entry: Entry) -> Text { entry.amount.text().with_commas() }
+fn is_total(entry: Entry) -> Bool { entry.is_total }
+
+fn keep(entry: Entry) -> Keep {
+  if entry.is_total { :previous } else { :neither }
+}
+
+fn main() {
+  entries = [
+    Entry { item: "Rent", amount: 1200.5 },
+    Entry { item: "Tea", amount: 3.75 },
+    Entry { item: "Ink", amount: 12 },
+    Entry { item: "Total", amount: 1216.25, is_total: true },
+  ]
+
+  statement = Table<Entry> {
+    columns: [
+      Column { title: "Item", text: item },
+      Column { title: "Amount", text: amount, align: :decimal },
+    ],
+    has_rule_above: is_total,
+    keep_with: keep,
+  }
+
+  var balance: Usd = 0, counted = 0
+  for page in statement.render_pages(entries, 7) {
+    for line in page.lines { Console.print(line) }
+    if page.rows is some(rows) and rows.last < entries.size - 1 {
+      balance += entries[counted..rows.last + 1].sum(entry => entry.amount)
+      counted = rows.last + 1
+      Console.print("Carried forward: {balance.text().with_commas()}")
+    }
+  }
+}
+```
+```text
+┌───────┬──────────┐
+│ Item  │   Amount │
+├───────┼──────────┤
+│ Rent  │ 1,200.50 │
+│ Tea   │     3.75 │
+└───────┴──────────┘
+Carried forward: 1,204.25
+┌───────┬──────────┐
+│ Item  │   Amount │
+├───────┼──────────┤
+│ Ink   │    12.00 │
+├───────┼──────────┤
+│ Total │ 1,216.25 │
+└───────┴──────────┘
+```
+
+A page takes as many rows as it can without parting any that are kept together or joined by a span. If it has no such place to end, it splits a span, or failing that parts rows that are kept together, or failing that splits a row. What's split goes on where it left off, so a split row is the `last` of one page and the `first` of the next, and the example takes care to count it once. A row that starts a page loses the rule above it, and short pages aren't padded. NOTES.md has the rules in full.
+
+A header with no rows gives one page, whose `rows` is none, and a table with no lines gives no pages.
+
 ## Settings
 | Column | Default | Meaning |
 |-|-|-|
@@ -63,12 +129,15 @@ demo/main.stet prints an accounting statement with spans, grouped headings and a
 | `padding` | 1 | The spaces between text and each border beside it. |
 | `ellipsis` | `:single` | `…`, or `:dots` for `...`, or `:tilde` for `~`. |
 | `has_rule_above` | none | A function that says which rows have a rule above them. |
+| `keep_with` | none | A function that says whether a row should share a page with the `:next` row, the `:previous` one, `:both` or `:neither`, which is the default. `render` ignores it. |
 | `measure` | `display_width` | A function from one character, with its accents, to its width. |
 
 `render` returns the lines, without line endings, or fails with one of these:
 - `TooNarrow { needed, available }` if the minimums can't fit. A `max_width` of `needed` is the least that works.
 - `BadSpan { row, column, problem }` if a span is empty, leaves the table or overlaps another. The indexes start at 0.
 - `BadMeasure { character, width }` if your measure gives a negative width, one of 2^32 or more, or anything but 1 for a space.
+
+`render_pages` has the same failures, and after them `TooShort { needed, available }`, if the height can't hold the frame, the header with its rule and one line of a row. A height of `needed` is the least that works.
 
 ## How it behaves
 **Widths.** A column's minimum is its `min_width`, or more if its cells need it for their widest character, their ellipsis or their numbers. Each column starts there, and the remaining width is handed out by weight, in rounds: first so that words needn't be cut, then up to the preferences, and then to fill the table if you asked. Set `min_width` if you'd rather be refused than see a very narrow column.
@@ -92,7 +161,7 @@ fn east_asian(character: Str) -> Int {
 
 **Control characters.** A line break of any kind starts a line, and a tab is four spaces. Other controls are shown and not obeyed, as `␛` or `�`, so a cell can't command the terminal, and can't hold color codes. Right-to-left letters and the invisible direction marks (U+200E, U+200F and U+061C) are left as they are, so a viewer that reorders text may swap the columns beside them.
 
-**Size.** A million rows of four wrapped or truncated columns took about 5 seconds and 1.3 GB, and 20 rows of 100,000 columns about a second.
+**Size.** A million rows of four wrapped or truncated columns took about 5 seconds and 1.3 GB, and 20 rows of 100,000 columns about a second. Pages of 60 lines take about as long, even if all the rows are kept together.
 
 ## What's proved and what's tested
 These are proved for any measure, of every call that returns or is refused:
@@ -105,13 +174,17 @@ These are proved for any measure, of every call that returns or is refused:
 - Wrapping a line puts each character, in order, on exactly one line, except for spaces that it drops, and every such line fits. Truncating one keeps as many whole characters as leave room for the ellipsis, less any spaces at their end, and adds the ellipsis. A fitted cell holds just those lines, in order.
 - A wrapped line ends inside a word only if no place to break was found in it, and the next character wouldn't fit. Finding those places is only tested.
 - No two cells overlap.
+- **No page that `render_pages` returns is taller than you allowed,** and the lines of all its pages are equally wide, under the same limits as `render`'s. Column boundaries are in the same places on every page. Only a table with no cells has no pages.
+- A height is refused just when it can't hold the lines that come above the first row, one more line and the bottom of the frame, or the whole table if that has no rows. The height that's reported is the least that isn't refused.
+- Each line of the rows is given to exactly one page, in order, except for a rule with no text on it that would start a page. A page ends at the last of the best places within its height, so a row or a run of rows is split only if it wouldn't fit on a page of its own. Finding which kind each place is, and which rules have no text, is only tested.
 
 Where the proofs stop:
 - To a proof, a line's width is the sum of what your measure gives for some way of cutting it into pieces. That the pieces are its characters, each with its accents, is only tested. So are the built-in measure, and which characters count as spaces.
 - They take the cells as they've been placed. That each is where its `Span` or its group says, with its column's text and settings, is only tested, and so is when `BadSpan` and `BadMeasure` are reported.
-- The first two rules, and `min_width`, are claimed of what `render` draws. The others are claimed of its steps, and that it hands each step's answer on to the next is only tested.
+- The first two rules, and `min_width`, are claimed of what `render` draws, and the pages' height, their width and `min_width` of what `render_pages` draws. The others are claimed of their steps, and that each step's answer is handed on to the next is only tested.
 - They don't say that a cell's fitted lines are all drawn, in order and aligned, or which junction is drawn. Those are only tested, as are line breaks and controls in the text, that a wrapped line takes as many words as fit, the width that's given to keep words whole, weights, and rules above rows.
+- That a page shows the header and its rows' text just as the unpaged table does, and its row indexes, are only tested.
 - Finding a cell's numbers, lining up their marks and asking for room to show them whole are only tested.
 - They don't rule out a panic. That a line's graphemes make up all of it, that cells are placed from the top down, and that each line fits its cell as it's drawn, are checked on every call.
 
-The tests generate tables of awkward text, with spans, groups and rules, in all seven border styles and under four measures. They read the output back, and compare it with a separate model of the least width, the preferences and each cell's text. They compare where lines break, in Chinese, Japanese and other text, with another model. They also generate amounts in five locales, bad spans, and widths and weights of any size. A script builds the example above in a project of its own.
+The tests generate tables of awkward text, with spans, groups and rules, in all seven border styles and under four measures. They read the output back, and compare it with a separate model of the least width, the preferences and each cell's text. They compare where lines break, in Chinese, Japanese and other text, with another model, and each page's rows, text and junctions with a third. They also generate amounts in five locales, bad spans, and widths and weights of any size. A script builds the two examples above in a project of its own.

@@ -1,5 +1,5 @@
 #!/bin/sh
-# Builds the README's example in a project of its own, with a measure of its own. That project has
+# Builds the README's examples in a project of their own, with its own measure. That project has
 # to pass `stet prove` with no proof text, which a `proved require` in this package could prevent.
 set -eu
 package=$PWD
@@ -9,14 +9,22 @@ cd "$project"
 stet new . tool empty
 stet add "$package" local/texttable
 
-# Prints the README's first block in a language.
-block() { awk -v start="\`\`\`$1" 'inside && /^```/ { exit } inside; $0 == start { inside = 1 }' "$package/README.md"; }
+# Prints the README's nth block in a language.
+block() {
+  awk -v start="\`\`\`$1" -v nth="$2" \
+    'inside && /^```/ { exit } inside; $0 == start && ++seen == nth { inside = 1 }' "$package/README.md"
+}
 
-block stet > src/main.stet
-block text > expected.txt
-stet run > printed.txt
-diff expected.txt printed.txt
+for example in 1 2; do
+  block stet $example > src/main.stet
+  block text $example > expected.txt
+  stet run > printed.txt
+  diff expected.txt printed.txt
+done
 
-block stet | sed 's/max_width: 32,/max_width: 32, measure: code_points,/' > src/main.stet
+# This is the paged example.
+stet prove
+
+block stet 1 | sed 's/max_width: 32,/max_width: 32, measure: code_points,/' > src/main.stet
 echo 'fn code_points(character: Str) -> Int { character.char_count() }' >> src/main.stet
 stet prove
