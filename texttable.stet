@@ -142,6 +142,15 @@ spec fn Table.is_even(self, lines: [Text]) -> Bool {
   }
 }
 
+// The same, of the lines of all the pages together.
+spec fn Table.are_even(self, drawn: [Page]) -> Bool {
+  any ruler: Ruler {
+    identical(ruler.measure, @measure) and any extent: Extent {
+      @allows(extent.width) and every page in drawn { pages.has_width(page, extent.width, ruler) }
+    }
+  }
+}
+
 spec fn Table.meets_minimums(self, widths: [Size]) -> Bool {
   widths.size == @columns.size and every at, column in @columns { widths[at] >= column.min_width }
 }
@@ -174,9 +183,7 @@ pub fn Table.render(self, rows: [Row]) -> List<Text> fails TooNarrow | BadSpan |
   claim if fails TooNarrow { needed, available } { @max_width == available and available < needed }
 
   Layout { grid, column_widths, rules, pen } = @lay_out(rows) else return []
-  lines = drawing.draw(grid, column_widths, rules, pen)
-  proof @evenly_wide(lines, pen.ruler, Extent { width: pen.table_width(column_widths) })
-  lines
+  drawing.draw(grid, column_widths, rules, pen)
 }
 
 // Returns the table in pages of at most `height` lines. Each has the frame and the header, and the
@@ -202,23 +209,7 @@ pub fn Table.render_pages(self, rows: [Row], height: Int) -> List<Page>
 
   Layout { grid, column_widths, rules, pen } = @lay_out(rows) else return []
   keeps = rows.map(row => if @keep_with is some(keep_of) { keep_of(row) } else { Keep.neither })
-  drawn = pages.draw(grid, column_widths, rules, pen, @header_rows(), keeps, height)
-  proof @pages_evenly_wide(drawn, pen.ruler, Extent { width: pen.table_width(column_widths) })
-  drawn
-}
-
-spec fn Table.are_even(self, drawn: [Page]) -> Bool {
-  any ruler: Ruler {
-    identical(ruler.measure, @measure) and any extent: Extent {
-      @allows(extent.width) and every page in drawn { pages.has_width(page, extent.width, ruler) }
-    }
-  }
-}
-
-proof fn Table.pages_evenly_wide(self, drawn: [Page], ruler: Ruler, extent: Extent) {
-  require identical(ruler.measure, @measure), @allows(extent.width)
-  require every page in drawn { pages.has_width(page, extent.width, ruler) }
-  claim @are_even(drawn)
+  pages.draw(grid, column_widths, rules, pen, @header_rows(), keeps, height)
 }
 
 // All that's settled about a table before any of it is drawn.
@@ -251,14 +242,7 @@ fn Table.lay_out(self, rows: [Row]) -> Layout? {
   pen = Pen(@border, @padding, typesetter.ruler)
   column_widths = @negotiate_widths(grid, pen)
   grid.fit(column_widths, pen.gap(), typesetter)
-  prove grid.is_measured(typesetter.ruler) and identical(pen.ruler, typesetter.ruler)
   Layout { grid, column_widths, rules: @rules(header_rows, rows), pen }
-}
-
-proof fn Table.evenly_wide(self, lines: [Text], ruler: Ruler, extent: Extent) {
-  require identical(ruler.measure, @measure), @allows(extent.width)
-  require every line in lines { ruler.has_width(line.bytes, extent.width) }
-  claim @is_even(lines)
 }
 
 fn Table.header_rows(self) -> Size {

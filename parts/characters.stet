@@ -128,7 +128,7 @@ pub fn Ruler.characters(self, line: Str) -> List<Character> {
 
   // So the characters, from the first to the last, are the whole line.
   prove if characters.size > 0 { @has_width(line.bytes, characters.sum(each => each.width)) } by {
-    run_has_width(self, characters, line.bytes)
+    run_has_width(self, characters, line.bytes)  // Their widths add up to its width.
   }
 
   characters

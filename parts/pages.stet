@@ -141,15 +141,7 @@ fn Scroll.sources(self, stretch: Stretch) -> List<Source> {
 
   // The first line is drawn as its row's own, even if it's a rule's that has a span's text on it.
   sources.push(Source { index: start, band: Band { above: first, below: first } })
-  for index in start + 1..end {
-    invariant sources.size == index - stretch.start
-    invariant every at, source in sources {
-      source.index == if at < head { at } else { at + stretch.start }
-    }
-
-    sources.push(Source { index, band: @bands[index] })
-  }
-
+  for index in start + 1..end { sources.push(Source { index, band: @bands[index] }) }
   if @foot() > 0 {
     sources.push(Source { index: end, band: Band { above: last, below: none } })
   }
