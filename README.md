@@ -161,7 +161,7 @@ fn east_asian(character: Str) -> Int {
 
 **Control characters.** A line break of any kind starts a line, and a tab is four spaces. Other controls are shown and not obeyed, as `␛` or `�`, so a cell can't command the terminal, and can't hold color codes. Right-to-left letters and the invisible direction marks (U+200E, U+200F and U+061C) are left as they are, so a viewer that reorders text may swap the columns beside them.
 
-**Size.** A million rows of four wrapped or truncated columns took about 5 seconds and 1.3 GB, and 20 rows of 100,000 columns about a second. Pages of 60 lines take about as long, even if all the rows are kept together.
+**Size.** A million rows of four wrapped or truncated columns took about 5 seconds and 1.3 GB, and 20 rows of 100,000 columns about a second. Pages of 60 lines take about as long, even if all the rows are kept together. Each page draws its own frame and header, so with one row to a page it took nearly three times as long.
 
 ## What's proved and what's tested
 These are proved for any measure, of every call that returns or is refused:

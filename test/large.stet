@@ -1,5 +1,6 @@
 // Renders large tables of several shapes, checks that their lines are equally wide, and times them.
-// Each is also put in pages. The argument is the number of rows in the longest.
+// Each is also put in pages of half its height. The arguments are the number of rows in the
+// longest, and another page height to try.
 import texttable { Column, Keep, Span, Table }
 
 // Each takes seconds at most. Work that grew with the square of its size would take many minutes.
@@ -24,12 +25,15 @@ fn time(name: Str, sheet: Table<Int>, row_count: Size) {
   if lines.any(line => texttable.display_width(line) != width) { panic("{name} is ragged") }
   if took > time_limit { panic("{name} took {took}") }
   Console.print("{name}: {lines.size} lines of width {width} in {took}")
-  time_pages(sheet, rows, width, 60)
 
   // A page then has to look at all the places within its reach, however many there are.
   together = Table { ..sheet, keep_with: kept }
-  time_pages(together, rows, width, 60)
   time_pages(together, rows, width, lines.size / 2)
+  if Env.args().get(1) is some(argument) {
+    height = argument.to_int() else panic("the height has to be a number")
+    time_pages(sheet, rows, width, height)
+    time_pages(together, rows, width, height)
+  }
 }
 
 fn time_pages(sheet: Table<Int>, rows: [Int], width: Int, height: Int) {
