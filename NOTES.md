@@ -1,8 +1,7 @@
 # Notes
 
 ## Open questions about the spec
-- **Should one space of indentation still count in the width that its word wants?** The ticket on pages speaks of an effect on that width, but also asks for what Chinese and Japanese lines already did, and there indentation of any size counts. Taken as yes, so `" abcd"` asks for 5, loses its space only if it gets less, and no column's width has changed. For no, leave a lone space out in `widest_word` in parts/fitting.stet, which would change Chinese and Japanese tables too.
-- **Is an empty line of a span "text on a rule's line"?** Taken as no. If the empty line of `"a\n\nc"` falls on the rule above a row that starts a page, it's left out with the rule. A line with any character on it stays, even an invisible one.
+- **What should become of a label that's wider than its table?** The ticket doesn't say. Letting it stick out would break rule 1, and widening the columns rule 9. Taken as truncated, like a cell, so `Page 10 of 12` under a table 12 wide is `Page 10 of…`, which loses the number of pages. If even the ellipsis doesn't fit, rule 3 leaves only a refusal, `NoRoomForLabel`. To refuse every label that would be cut, use `need.full` for `need.least` in parts/labels.stet.
 
 ## Rules that must always hold
 1. Every line of my table is equally wide, under the measure that I chose.
@@ -16,6 +15,8 @@
 9. Paging loses and repeats nothing: every line of text in my rows appears exactly once, in order, as far across as it does unpaged.
 10. No page is taller than I allowed, and a row, or a run of rows kept together or joined by spans, is split only if it wouldn't fit on a page of its own.
 11. Rules 1 to 8 hold across all the pages together, so every line is equally wide, and boundaries and decimal marks line up from page to page.
+12. If I set a label, every page has exactly one, made from its own number and the true number of pages.
+13. If I set no label, no page has a line for one or leaves room for one. Unpaged tables ignore the setting.
 
 ## Other rules
 - The measure is asked about one character as a person sees it (a grapheme), and must give a space 1, since lines are padded with spaces.
@@ -30,7 +31,7 @@
 - The half-width `ｰ` counts as `ー`. Other forms of the listed signs, such as `｡ ､ ＋ －`, don't count, so `残高－1,200` has no place to break after `高`.
 - A Chinese or Japanese letter is any character of the Han, Hiragana or Katakana script, so `々` and `〇` count. Brackets may be narrow or wide. The straight quotes `"` and `'` neither open nor close, and nor do `<` and `>`.
 - Each place where a line may break also ends a word when columns are given width so that words needn't be cut.
-- Indentation stays on a wrapped line's first part, if the first word fits after it, and is otherwise dropped. When columns are given width, the first word asks for room for its indentation too.
+- Indentation stays on a wrapped line's first part, if the first word fits after it, and is otherwise dropped. When columns are given width, the first word asks for room for its indentation too, even if that's one space.
 - An accent with no letter, or a sign such as U+0600 with nothing after it, is shown on a no-break space, so that it can't join the padding or a border.
 - Direction overrides, embeddings and isolates are shown as U+FFFD. Right-to-left text isn't reordered.
 - The direction marks U+200E, U+200F and U+061C are left as they are, since Arabic and Hebrew amounts are written with them.
@@ -55,6 +56,13 @@
   4. Between two lines of one row.
 - The run in rule 10 is all the rows between two places of the first kind. If it's too tall for a page, a span inside it may be split although that span alone would fit.
 - Two rows are kept together if either asks for it. Keeping with a row that doesn't exist means nothing.
-- A place between two rows comes before any rule there, and a row that starts a page loses its rule. If a span has text on that rule's line, the line stays as the row's first, with spaces in place of the rule, so it may be all that a page shows of the row.
+- A place between two rows comes before any rule there, and a row that starts a page loses its rule. If a span has text on that rule's line, the line stays as the row's first, with spaces in place of the rule, so it may be all that a page shows of the row. An empty line of a span isn't text, but a line with any character is, even an invisible one.
 - A span that goes on from an earlier page doesn't make the row where it began one of this page's rows.
-- A height is refused only after the other failures, if it can't hold the frame, the header with its rule and one line of a row. A header with no rows is one page, with no row indexes, and needs just its unpaged height.
+- A height is refused only after the unpaged table's failures, if it can't hold the frame, the header with its rule, one line of a row and any label. A header with no rows is one page, with no row indexes, and needs just its unpaged height and any label's line.
+
+### Labels
+- A label is its page's last line, straight below the frame, or the last row if there's no frame. It's aligned right and ends at the table's right edge, with no border or padding. An empty one is a line of spaces.
+- Its line counts toward the height, so pages end where they would with no label and a height of one less.
+- Each line break in a label, with CR LF as one, becomes one space. Then it's treated as a cell's line is.
+- A label never changes a column's width. One that's wider than the table is truncated with the table's ellipsis, and if that's wider than the table too, the pages are refused.
+- Labels are made once the pages are counted, so that refusal, and a `BadMeasure` for a character of a label, come after a height's.
