@@ -27,6 +27,11 @@ pub fn clean_lines(text: Str) -> List<Text> {
   lines
 }
 
+// Makes each line break one space.
+pub fn on_one_line(text: Str) -> Text {
+  Text.from_chars(text.replace("\r\n", " ").chars.map(c => if is_line_break(c) { ' ' } else { c }))
+}
+
 fn is_line_break(c: Char) -> Bool { c is '\n'..='\r' | '\u{85}' | '\u{2028}' | '\u{2029}' }
 
 // Replaces a character that would move the cursor, command the terminal or reverse the rest of the

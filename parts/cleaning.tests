@@ -5,6 +5,16 @@ test "every kind of line break starts a line" {
   expect clean_lines(line_break) == [""]
 }
 
+test "on one line, every kind of line break is one space" {
+  line_break = each("\n", "\r\n", "\r", "\u{b}", "\u{c}", "\u{85}", "\u{2028}", "\u{2029}")
+  expect on_one_line("{line_break}a{line_break}{line_break}b{line_break}") == " a  b "
+  expect on_one_line("a\n\r\r\nb") == "a   b"
+}
+
+test "text on one line is cleaned as one line" (text: Text) {
+  expect clean_lines(on_one_line(text)).size == 1
+}
+
 test "indentation stays and trailing whitespace goes" {
   expect clean_lines("") == [""]
   expect clean_lines("  a  b  ") == ["  a  b"]
