@@ -13,6 +13,7 @@ import ./parts/cells { Typesetter }
 import ./parts/characters { Ruler }
 import ./parts/drawing
 import ./parts/grid { Grid }
+import ./parts/labels
 import ./parts/pages
 import ./parts/widths { Demand, Room }
 
@@ -40,9 +41,12 @@ pub type Width = characters.Width
 // The minimums don't fit in `available`. A max_width of `needed` is the least that works.
 pub type TooNarrow = widths.TooNarrow
 
-// A page of the height `available` can't hold the frame, the header and a line of a row. A height
-// of `needed` is the least that works.
+// A page of the height `available` can't hold the frame, the header, a line of a row and any label.
+// A height of `needed` is the least that works.
 pub type TooShort = pages.TooShort
+
+// The table came out `available` wide, and its pages' labels take `needed` even when truncated.
+pub type NoRoomForLabel = labels.NoRoomForLabel
 
 // A page's `lines`, and the `rows` that it shows, which are none if the table has only a header.
 pub type Page = pages.Page
@@ -118,6 +122,10 @@ pub data Table<Row> {
   // Says which neighbors `render_pages` should keep each row with. With none, that's neither.
   keep_with: (fn(Row) -> Keep)? = none,
 
+  // Given a page's number, from 1, and the number of pages, returns the text that `render_pages`
+  // puts under that page. It's aligned right, and truncated if it's wider than the table.
+  page_label: (fn(Int, Int) -> Text)? = none,
+
   // Returns the width of one character, together with its accents (a grapheme). A line is as wide
   // as the sum of its characters.
   measure: fn(Str) -> Int = display_width,
@@ -182,14 +190,14 @@ pub fn Table.render(self, rows: [Row]) -> List<Text> fails TooNarrow | BadSpan |
 
   claim if fails TooNarrow { needed, available } { @max_width == available and available < needed }
 
-  Layout { grid, column_widths, rules, pen } = @lay_out(rows) else return []
+  Layout { grid, column_widths, rules, pen, .. } = @lay_out(rows) else return []
   drawing.draw(grid, column_widths, rules, pen)
 }
 
-// Returns the table in pages of at most `height` lines. Each has the frame and the header, and the
-// columns are as wide as `render` makes them. A table with no cells has no pages.
+// Returns the table in pages of at most `height` lines. Each has the frame, the header and any
+// label, and the columns are as wide as `render` makes them. A table with no cells has no pages.
 pub fn Table.render_pages(self, rows: [Row], height: Int) -> List<Page>
-    fails TooNarrow | BadSpan | BadMeasure | TooShort {
+    fails TooNarrow | BadSpan | BadMeasure | TooShort | NoRoomForLabel {
   // No page is empty, or taller than the user allowed.
   claim if succeeds {
     every page in result { 0 < page.lines.size <= height }
@@ -197,7 +205,7 @@ pub fn Table.render_pages(self, rows: [Row], height: Int) -> List<Page>
 
   // The lines of all the pages are equally wide, and no wider than the user allowed.
   claim if succeeds and not result.is_empty() { @are_even(result) }
-  claim before pages.draw(grid, _, _, pen, _, _, _) { grid.is_measured(pen.ruler) }
+  claim before pages.draw(grid, _, _, pen, _, _, _, _) { grid.is_measured(pen.ruler) }
   claim before pages.draw(widths: drawn) { @meets_minimums(drawn) }
 
   // Only a table with no cells has no pages.
@@ -207,13 +215,28 @@ pub fn Table.render_pages(self, rows: [Row], height: Int) -> List<Page>
 
   claim if fails TooShort { needed, available } { available == height and available < needed }
 
-  Layout { grid, column_widths, rules, pen } = @lay_out(rows) else return []
+  Layout { grid, column_widths, rules, pen, typesetter } = @lay_out(rows) else return []
   keeps = rows.map(row => if @keep_with is some(keep_of) { keep_of(row) } else { Keep.neither })
-  pages.draw(grid, column_widths, rules, pen, @header_rows(), keeps, height)
+  label_height = if @page_label is none { 0 } else { 1 }
+  var drawn =
+    pages.draw(grid, column_widths, rules, pen, @header_rows(), keeps, height, label_height)
+  if @page_label is some(label) {
+    width = column_widths.sum() + pen.borders_width(column_widths.size)
+    lines = labels.draw(label, drawn.size, width, typesetter)
+    for at, edit page in drawn { page.lines.push(lines[at]) }
+  }
+
+  drawn
 }
 
 // All that's settled about a table before any of it is drawn.
-data Layout { grid: Grid, column_widths: List<Size>, rules: List<Bool>, pen: Pen }
+data Layout {
+  grid: Grid,
+  column_widths: List<Size>,
+  rules: List<Bool>,
+  pen: Pen,
+  typesetter: Typesetter,
+}
 
 // Places the cells and fits them to their columns. Returns none for a table with no cells.
 fn Table.lay_out(self, rows: [Row]) -> Layout? {
@@ -242,7 +265,7 @@ fn Table.lay_out(self, rows: [Row]) -> Layout? {
   pen = Pen(@border, @padding, typesetter.ruler)
   column_widths = @negotiate_widths(grid, pen)
   grid.fit(column_widths, pen.gap(), typesetter)
-  Layout { grid, column_widths, rules: @rules(header_rows, rows), pen }
+  Layout { grid, column_widths, rules: @rules(header_rows, rows), pen, typesetter }
 }
 
 fn Table.header_rows(self) -> Size {

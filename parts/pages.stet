@@ -34,6 +34,7 @@ spec fn Scroll.is_ready(self) -> Bool {
 }
 
 // `has_rule_above` has an item for each row of the grid, and `keeps` for each below the header.
+// Each page leaves `label_height` lines of the height free.
 pub fn draw(
   grid: Grid,
   widths: [Size],
@@ -42,10 +43,11 @@ pub fn draw(
   header_rows: Size,
   keeps: [Keep],
   height: Int,
+  label_height: Size,
 ) -> List<Page> {
   require widths.size == grid.column_count > 0, grid.row_count > 0
   claim if succeeds {
-    not result.is_empty() and every page in result { 0 < page.lines.size <= height }
+    not result.is_empty() and every page in result { 0 < page.lines.size <= height - label_height }
   }
 
   claim if succeeds and grid.is_measured(pen.ruler) {
@@ -53,13 +55,14 @@ pub fn draw(
   }
 
   // A height is refused just if it can't hold the lines above the rows, one more, and the bottom of
-  // the frame, or the whole table if that has no rows.
+  // the frame, or the whole table if that has no rows, and then the label.
   claim if drawing.stack_rows(grid, has_rule_above, pen) returns (bands, first_lines) {
-    least = if header_rows == grid.row_count {
-      bands.size
-    } else {
-      first_lines[header_rows] + if pen.border.has_frame { 2 } else { 1 }
-    }
+    least = label_height
+      + if header_rows == grid.row_count {
+        bands.size
+      } else {
+        first_lines[header_rows] + if pen.border.has_frame { 2 } else { 1 }
+      }
 
     fails == (height < least)
       and if fails TooShort { needed, available } { needed == least and available == height }
@@ -67,13 +70,14 @@ pub fn draw(
 
   if header_rows == grid.row_count {
     lines = drawing.draw(grid, widths, has_rule_above, pen)
-    if height < lines.size { fail TooShort { needed: lines.size, available: height } }
+    needed = lines.size + label_height
+    if height < needed { fail TooShort { needed, available: height } }
     return [Page { lines, rows: none }]
   }
 
   (bands, first_lines) = drawing.stack_rows(grid, has_rule_above, pen)
   scroll = Scroll { drawing: Drawing { grid, pen, widths, first_lines }, bands, header_rows, keeps }
-  repeated = scroll.head() + scroll.foot()
+  repeated = scroll.head() + scroll.foot() + label_height
   if height <= repeated { fail TooShort { needed: repeated + 1, available: height } }
   paging.split(scroll.body(), height - repeated).map(stretch => scroll.page(stretch))
 }
