@@ -47,6 +47,31 @@ pub fn characters(line: Str) -> List<Text> {
 
 pub fn is_space(character: Str) -> Bool { character is " " | "\u{3000}" }
 
+pub fn truncated(line: Str, width: Int, sample: Sample) -> Text {
+  var kept = characters(line)
+  while sample.measure.width(kept.join("") + sample.ellipsis.mark) > width
+      or is_space(kept.last() else "") {
+    _ = kept.pop() else panic("the ellipsis doesn't fit")
+  }
+
+  kept.join("") + sample.ellipsis.mark
+}
+
+// Returns a page's label as it looks when nothing is cut.
+pub fn whole_label(pieces: [Piece]) -> Text {
+  whole_line(pieces.map(piece => if piece is :line_feed { Piece.space } else { piece }))
+}
+
+pub fn label_line(whole: Str, width: Int, sample: Sample) -> Text {
+  shown: Text = if sample.measure.width(whole) <= width {
+    whole
+  } else {
+    truncated(whole, width, sample)
+  }
+
+  " ".repeat(width - sample.measure.width(shown)) + shown
+}
+
 // The widths of a line with a number in it, before its decimal mark and from there on.
 pub data Number { head: Int, tail: Int }
 

@@ -1,8 +1,9 @@
 // Compares the pages of generated tables with a model, written from NOTES.md, that cuts up the
 // unpaged lines. It shares no code with the program.
-import texttable { Keep, Page, RowRange, Table, TooShort }
+import texttable { Keep, NoRoomForLabel, Page, RowRange, Table, TooShort }
+import ./model
 import ./reading { Between, Seen }
-import ./samples { Cell, Row, Sample, Several }
+import ./samples { Cell, Piece, Row, Sample, Several, text_of }
 
 // A sample, and all that can be read from its unpaged lines. Its rows count the header's.
 data Unpaged {
@@ -23,10 +24,21 @@ fn Unpaged.new(sample: Sample, keeps: [Keep; 5], spare: Several?) -> Unpaged {
 
 fn keep_of(row: Row) -> Keep { row.keep }
 
-fn Unpaged.render_pages(self, height: Int) -> List<Page> {
+fn Unpaged.render_pages(self, height: Int, label: List<Piece>? = none) -> List<Page> {
   var rows = @sample.rows()
   for at, edit row in rows { row.keep = @keeps[at] }
-  Table { ..@sample.sheet(@max_width), keep_with: keep_of }.render_pages(rows, height)
+  var sheet = Table { ..@sample.sheet(@max_width), keep_with: keep_of }
+  if label is some(pieces) { sheet.page_label = label_text(_, _, pieces) }
+  sheet.render_pages(rows, height)
+}
+
+// A generated label starts with a tally of its page's number and of the number of pages.
+fn tallied(number: Int, count: Int, pieces: [Piece]) -> List<Piece> {
+  List.filled(number, Piece.digit) + List.filled(count, Piece.letter) + pieces
+}
+
+fn label_text(number: Int, count: Int, pieces: List<Piece>) -> Text {
+  text_of(tallied(number, count, pieces))
 }
 
 fn crosses(cell: Cell, rows: Between) -> Bool {
@@ -170,4 +182,39 @@ test "a table that fits is one page of its unpaged lines, and the height needed 
   needed = whole.least_height()
   for page in whole.render_pages(needed) { expect page.lines.size == needed }
   expect whole.render_pages(needed - 1) fails TooShort { needed, available: needed - 1 }
+}
+
+test "labeled pages are those of one line less, each with the model's label below it" (
+  sample: Sample,
+  keeps: [Keep; 5],
+  spare: Several?,
+  extra: Several,
+  label: List<Piece>,
+) {
+  whole = Unpaged(sample, keeps, spare)
+  (needed, width) = (whole.least_height() + 1, sample.measure.width(whole.lines[0]))
+  expect whole.render_pages(needed - 1, label) fails TooShort { needed, available: needed - 1 }
+
+  height = needed + extra
+  bare = whole.render_pages(height - 1)
+  texts = List.filled_by(bare.size, at => model.whole_label(tallied(at + 1, bare.size, label)))
+  widest = texts.map(text => sample.measure.width(text)).max() else panic("there are no pages")
+  least = min(widest, sample.measure.width(sample.ellipsis.mark))
+  if width < least {
+    expect whole.render_pages(height, label) fails NoRoomForLabel {
+      needed: least,
+      available: width,
+    }
+
+    return
+  }
+
+  pages = whole.render_pages(height, label)
+  expect pages.size == bare.size
+  for at, page in pages {
+    expect page.rows == bare[at].rows
+    expect page.lines == bare[at].lines + [model.label_line(texts[at], width, sample)]
+    expect page.lines.size <= height
+    for line in page.lines { expect sample.measure.width(line) == width }
+  }
 }

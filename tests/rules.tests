@@ -98,16 +98,6 @@ fn aligned(line: Str, align: Align, width: Int, measure: Measure) -> Text {
   " ".repeat(before) + line + " ".repeat(spare - before)
 }
 
-fn truncated(line: Str, width: Int, sample: Sample) -> Text {
-  var kept = model.characters(line)
-  while sample.measure.width(kept.join("") + sample.ellipsis.mark) > width
-      or model.is_space(kept.last() else "") {
-    _ = kept.pop() else panic("the ellipsis doesn't fit")
-  }
-
-  kept.join("") + sample.ellipsis.mark
-}
-
 fn visible(text: Str) -> List<Text> {
   unicode.graphemes(text).filter(found => not model.is_space(found)).map(found => "{found}")
 }
@@ -141,7 +131,7 @@ test "a line that fits is shown whole, and one that doesn't is cut only between 
       } else if sample.measure.width(whole) <= width {
         whole
       } else if cell.overflow is :truncate {
-        truncated(whole, width, sample)
+        model.truncated(whole, width, sample)
       } else {
         at += count_wrapped(whole, lines[at..])
         continue
