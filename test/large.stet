@@ -1,6 +1,6 @@
 // Renders large tables of several shapes, checks that their lines are equally wide, and times them.
-// Each is also put in pages of half its height. The arguments are the number of rows in the
-// longest, and another page height to try.
+// Each is also put in pages of half its height, and in labeled pages of 60 lines. The arguments are
+// the number of rows in the longest, and another page height to try.
 import texttable { Column, Keep, Span, Table }
 
 // Each takes seconds at most. Work that grew with the square of its size would take many minutes.
@@ -11,6 +11,7 @@ fn amount(row: Int) -> Text { "{(row * 7919 % 1_000_003).with_commas()}.{row % 1
 fn repeated(row: Int, text: Str, times: Int) -> Text { text.repeat(times + row % 3) }
 fn down(_row: Int, rows: Int) -> Span { Span { rows } }
 fn kept(_row: Int) -> Keep { :both }
+fn page_of(page: Int, count: Int) -> Text { "Page {page} of {count}" }
 
 fn staggered(row: Int, column: Int, count: Int) -> Span {
   Span { columns: min(1 + row, count - column) }
@@ -29,6 +30,7 @@ fn time(name: Str, sheet: Table<Int>, row_count: Size) {
   // A page then has to look at all the places within its reach, however many there are.
   together = Table { ..sheet, keep_with: kept }
   time_pages(together, rows, width, lines.size / 2)
+  time_pages(Table { ..sheet, page_label: page_of }, rows, width, 60)
   if Env.args().get(1) is some(argument) {
     height = argument.to_int() else panic("the height has to be a number")
     time_pages(sheet, rows, width, height)
@@ -48,7 +50,8 @@ fn time_pages(sheet: Table<Int>, rows: [Int], width: Int, height: Int) {
   if pages.last()?.rows?.last != rows.size - 1 { panic("the last row is missing") }
   if took > time_limit { panic("the pages took {took}") }
   note = if sheet.keep_with is none { "" } else { ", all kept together," }
-  Console.print("  {pages.size} pages of height {height}{note} in {took}")
+  kind = if sheet.page_label is none { "pages" } else { "labeled pages" }
+  Console.print("  {pages.size} {kind} of height {height}{note} in {took}")
 }
 
 fn main() {
