@@ -184,14 +184,8 @@ test "a table that fits is one page of its unpaged lines, and the height needed 
   expect whole.render_pages(needed - 1) fails TooShort { needed, available: needed - 1 }
 }
 
-test "labeled pages are those of one line less, each with the model's label below it" (
-  sample: Sample,
-  keeps: [Keep; 5],
-  spare: Several?,
-  extra: Several,
-  label: List<Piece>,
-) {
-  whole = Unpaged(sample, keeps, spare)
+fn expect_labels(whole: Unpaged, extra: Int, label: List<Piece>) {
+  sample = whole.sample
   (needed, width) = (whole.least_height() + 1, sample.measure.width(whole.lines[0]))
   expect whole.render_pages(needed - 1, label) fails TooShort { needed, available: needed - 1 }
 
@@ -217,4 +211,36 @@ test "labeled pages are those of one line less, each with the model's label belo
     expect page.lines.size <= height
     for line in page.lines { expect sample.measure.width(line) == width }
   }
+}
+
+test "labeled pages are those of one line less, each with the model's label below it" (
+  sample: Sample,
+  keeps: [Keep; 5],
+  spare: Several?,
+  extra: Several,
+  label: List<Piece>,
+) {
+  expect_labels(Unpaged(sample, keeps, spare), extra, label)
+}
+
+// Few samples are this narrow by chance.
+test "the model's labels and refusals hold for tables that are about as wide as their ellipsis" (
+  sample: Sample,
+  keeps: [Keep; 5],
+  label: List<Piece>,
+) {
+  var narrow = Sample {
+    ..sample,
+    header: :bare,
+    border: :blank,
+    padding: 0,
+    measure: :erratic,
+    ellipsis: :dots,
+  }
+
+  for edit row in narrow.drafts {
+    for edit draft in row { draft.piece_count = 0 }
+  }
+
+  expect_labels(Unpaged(narrow, keeps, 0), 0, label)
 }
