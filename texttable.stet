@@ -13,7 +13,7 @@ import ./parts/cells { Typesetter }
 import ./parts/characters { Ruler }
 import ./parts/drawing
 import ./parts/grid { Grid }
-import ./parts/labels
+import ./parts/labels { Labeler }
 import ./parts/pages
 import ./parts/widths { Demand, Room }
 
@@ -208,6 +208,26 @@ pub fn Table.render_pages(self, rows: [Row], height: Int) -> List<Page>
   claim before pages.draw(grid, _, _, pen, _, _, _, _) { grid.is_measured(pen.ruler) }
   claim before pages.draw(widths: drawn) { @meets_minimums(drawn) }
 
+  // Each page ends with the label for its own number and the true number of pages.
+  claim if succeeds and not result.is_empty() and @page_label is some(label) {
+    any labeler: Labeler {
+      identical(labeler.label, label)
+        and identical(labeler.typesetter.ruler.measure, @measure)
+        and pages.are_labeled(result, labeler)
+    }
+  }
+
+  // That's the only line that's added or left free, and with no label there's none.
+  claim before pages.draw(height: allowed, label_height: free) {
+    allowed == height and free == if @page_label is none { 0 } else { 1 }
+  }
+
+  claim if succeeds and not result.is_empty() {
+    any pages.draw(_, _, _, _, _, _, _, _) returned bare {
+      if @page_label is none { result == bare } else { pages.have_one_more_line(result, bare) }
+    }
+  }
+
   // Only a table with no cells has no pages.
   claim if succeeds {
     result.is_empty() == (@columns.is_empty() or (rows.is_empty() and not @has_headings()))
@@ -222,8 +242,12 @@ pub fn Table.render_pages(self, rows: [Row], height: Int) -> List<Page>
     pages.draw(grid, column_widths, rules, pen, @header_rows(), keeps, height, label_height)
   if @page_label is some(label) {
     width = column_widths.sum() + pen.borders_width(column_widths.size)
-    lines = labels.draw(label, drawn.size, width, typesetter)
-    for at, edit page in drawn { page.lines.push(lines[at]) }
+    prove width == pen.table_width(column_widths)
+    prove every page in drawn { pages.has_width(page, width, typesetter.ruler) } by {
+      pages.widths_agree(pen.ruler, typesetter.ruler, page, width)
+    }
+
+    pages.add_labels(edit drawn, Labeler { label, width, typesetter })
   }
 
   drawn
@@ -243,9 +267,10 @@ fn Table.lay_out(self, rows: [Row]) -> Layout? {
   spec least_rows = rows.size + if @has_headings() { 1 } else { 0 }
 
   claim if succeeds { (result is none) == (@columns.is_empty() or least_rows == 0) }
-  claim if succeeds and result is some(Layout { grid, column_widths, pen, .. }) {
+  claim if succeeds and result is some(Layout { grid, column_widths, pen, typesetter, .. }) {
     grid.row_count >= least_rows
       and identical(pen.ruler.measure, @measure)
+      and identical(typesetter.ruler.measure, @measure)
       and grid.is_measured(pen.ruler)
       and @meets_minimums(column_widths)
       and @allows(pen.table_width(column_widths))

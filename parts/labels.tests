@@ -5,12 +5,8 @@ import ./characters { Ruler }
 fn text_at(number: Int, _count: Int, texts: List<Text>) -> Text { texts[number - 1] }
 
 fn drawn(texts: List<Text>, width: Size, ellipsis: Ellipsis = :single) -> List<Text> {
-  draw(
-    (x, y) => text_at(x, y, texts),
-    texts.size,
-    width,
-    Typesetter(Ruler(unicode.display_width), ellipsis),
-  )
+  typesetter = Typesetter(Ruler(unicode.display_width), ellipsis)
+  Labeler { label: text_at(_, _, texts), width, typesetter }.draw(texts.size)
 }
 
 test "a label that fits is whole, and aligned right" {

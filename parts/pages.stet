@@ -1,8 +1,9 @@
 // Draws a fitted grid in pages, each of which is a complete table.
 import ./borders { Pen }
-import ./characters { Ruler }
+import ./characters { Ruler, rulers_agree }
 import ./drawing { Band, Drawing, is_lined_up }
 import ./grid { Grid }
+import ./labels { Labeler }
 import ./paging { BodyLine, Seam, Stretch }
 
 // Which of its neighbors a row should share a page with.
@@ -16,6 +17,15 @@ pub data Page { lines: List<Text>, rows: RowRange? }
 
 pub spec fn has_width(page: Page, width: Int, ruler: Ruler) -> Bool {
   every line in page.lines { ruler.has_width(line.bytes, width) }
+}
+
+pub proof fn widths_agree(ruler: Ruler, other: Ruler, page: Page, width: Int) {
+  require identical(ruler.measure, other.measure), has_width(page, width, ruler)
+  claim has_width(page, width, other)
+
+  prove every line in page.lines { other.has_width(line.bytes, width) } by {
+    rulers_agree(ruler, other, line.bytes, width)
+  }
 }
 
 pub data TooShort { needed: Int, available: Int }
@@ -80,6 +90,34 @@ pub fn draw(
   repeated = scroll.head() + scroll.foot() + label_height
   if height <= repeated { fail TooShort { needed: repeated + 1, available: height } }
   paging.split(scroll.body(), height - repeated).map(stretch => scroll.page(stretch))
+}
+
+// Whether each page is the same as before, but for one more line at its end.
+pub spec fn have_one_more_line(pages: [Page], before: [Page]) -> Bool {
+  pages.size == before.size and every at, page in pages {
+    page.rows == before[at].rows
+      and page.lines.last() is some(line)
+      and page.lines == before[at].lines + [line]
+  }
+}
+
+// Whether each page is as wide as the labeler takes it to be, and ends with its own label.
+pub spec fn are_labeled(pages: [Page], labeler: Labeler) -> Bool {
+  (every page in pages { has_width(page, labeler.width, labeler.typesetter.ruler) })
+    and every at, page in pages {
+      page.lines.last() is some(line) and labeler.is_label(line, at + 1, pages.size)
+    }
+}
+
+pub fn add_labels(edit pages: List<Page>, labeler: Labeler) {
+  claim if succeeds { have_one_more_line(pages, old pages) }
+  claim if succeeds
+      and every page in old pages { has_width(page, labeler.width, labeler.typesetter.ruler) } {
+    are_labeled(pages, labeler)
+  }
+
+  lines = labeler.draw(pages.size)
+  for at, edit page in pages { page.lines.push(lines[at]) }
 }
 
 // Returns how many lines come before the rows: the top of the frame, the header and its rule.
