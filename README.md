@@ -41,7 +41,7 @@ fn main() {
 demo/main.stet prints an accounting statement with spans, grouped headings and a total. Build it with `stet build demo/main.stet -o tmp/demo`, and try `tmp/demo 50`.
 
 ## Pages
-`render_pages` also takes a height in lines. Each page is a complete table with the whole header, and the columns are the same on all of them. A page has its `lines`, and in `rows` the indexes, from 0, of the `first` and the `last` row that it shows any of.
+`render_pages` also takes a height in lines. Each page is a complete table with the whole header, and the columns are the same on all of them. A page has its `lines`, and in `rows` the indexes, from 0, of the `first` and the `last` row that it shows any of. Set `page_label` to put a page number under each.
 
 ```stet
 import local/texttable { Column, Keep, Table }
@@ -52,6 +52,7 @@ data Entry { item: Text, amount: Usd, is_total: Bool = false }
 fn item(entry: Entry) -> Text { entry.item }
 fn amount(entry: Entry) -> Text { entry.amount.text().with_commas() }
 fn is_total(entry: Entry) -> Bool { entry.is_total }
+fn page_of(number: Int, count: Int) -> Text { "Page {number} of {count}" }
 
 fn keep(entry: Entry) -> Keep {
   if entry.is_total { :previous } else { :neither }
@@ -72,10 +73,11 @@ fn main() {
     ],
     has_rule_above: is_total,
     keep_with: keep,
+    page_label: page_of,
   }
 
   var balance: Usd = 0, counted = 0
-  for page in statement.render_pages(entries, 7) {
+  for page in statement.render_pages(entries, 8) {
     for line in page.lines { Console.print(line) }
     if page.rows is some(rows) and rows.last < entries.size - 1 {
       balance += entries[counted..rows.last + 1].sum(entry => entry.amount)
@@ -92,6 +94,7 @@ fn main() {
 │ Rent  │ 1,200.50 │
 │ Tea   │     3.75 │
 └───────┴──────────┘
+         Page 1 of 2
 Carried forward: 1,204.25
 ┌───────┬──────────┐
 │ Item  │   Amount │
@@ -100,11 +103,14 @@ Carried forward: 1,204.25
 ├───────┼──────────┤
 │ Total │ 1,216.25 │
 └───────┴──────────┘
+         Page 2 of 2
 ```
 
 A page takes as many rows as it can without parting any that are kept together or joined by a span. If it has no such place to end, it splits a span, or failing that parts rows that are kept together, or failing that splits a row. What's split goes on where it left off, so a split row is the `last` of one page and the `first` of the next, and the example takes care to count it once. A row that starts a page loses the rule above it, and short pages aren't padded. NOTES.md has the rules in full.
 
 A header with no rows gives one page, whose `rows` is none, and a table with no lines gives no pages.
+
+A label is the last of its page's `lines`, even if it's empty, and counts toward the height. It ends at the table's right edge. Each line break in it becomes a space, and then it's cleaned as a cell's text is. It never widens the table, so one that's too wide is truncated, as in `Page 10 of…`. To make room under a narrow table, give a column a `min_width`.
 
 ## Settings
 | Column | Default | Meaning |
@@ -130,6 +136,7 @@ A header with no rows gives one page, whose `rows` is none, and a table with no 
 | `ellipsis` | `:single` | `…`, or `:dots` for `...`, or `:tilde` for `~`. |
 | `has_rule_above` | none | A function that says which rows have a rule above them. |
 | `keep_with` | none | A function that says whether a row should share a page with the `:next` row, the `:previous` one, `:both` or `:neither`, which is the default. `render` ignores it. |
+| `page_label` | none | A function from a page's number, from 1, and the number of pages to the text under that page. `render` ignores it. |
 | `measure` | `display_width` | A function from one character, with its accents, to its width. |
 
 `render` returns the lines, without line endings, or fails with one of these:
@@ -137,7 +144,7 @@ A header with no rows gives one page, whose `rows` is none, and a table with no 
 - `BadSpan { row, column, problem }` if a span is empty, leaves the table or overlaps another. The indexes start at 0.
 - `BadMeasure { character, width }` if your measure gives a negative width, one of 2^32 or more, or anything but 1 for a space.
 
-`render_pages` has the same failures, and after them `TooShort { needed, available }`, if the height can't hold the frame, the header with its rule and one line of a row. A height of `needed` is the least that works.
+`render_pages` has the same failures, and after them `TooShort { needed, available }`, if the height can't hold the frame, the header with its rule, one line of a row and any label. A height of `needed` is the least that isn't too short. Labels are made last, and can fail with a `BadMeasure` of their own, or with `NoRoomForLabel { needed, available }` if the table is narrower than both a label and the ellipsis. There `available` is the table's own width.
 
 ## How it behaves
 **Widths.** A column's minimum is its `min_width`, or more if its cells need it for their widest character, their ellipsis or their numbers. Each column starts there, and the remaining width is handed out by weight, in rounds: first so that words needn't be cut, then up to the preferences, and then to fill the table if you asked. Set `min_width` if you'd rather be refused than see a very narrow column.
@@ -175,8 +182,9 @@ These are proved for any measure, of every call that returns or is refused:
 - A wrapped line ends inside a word only if no place to break was found in it, and the next character wouldn't fit. Finding those places is only tested.
 - No two cells overlap.
 - **No page that `render_pages` returns is taller than you allowed,** and the lines of all its pages are equally wide, under the same limits as `render`'s. Column boundaries are in the same places on every page. Only a table with no cells has no pages.
-- A height is refused just when it can't hold the lines that come above the first row, one more line and the bottom of the frame, or the whole table if that has no rows. The height that's reported is the least that isn't refused.
+- A height is refused just when it can't hold the lines that come above the first row, one more line and the bottom of the frame, or the whole table if that has no rows, and then any label. The height that's reported is the least that isn't too short.
 - Each line of the rows is given to exactly one page, in order, except for a rule with no text on it that would start a page. A page ends at the last of the best places within its height, so a row or a run of rows is split only if it wouldn't fit on a page of its own. Finding which kind each place is, and which rules have no text, is only tested.
+- **With a `page_label`, each page gets exactly one more line, made from its own number and the true number of pages.** That line is last, and is spaces and then the label, which is whole if it fits and otherwise truncated. With no label, no line is added or left free. How a label's text is cleaned, and that `NoRoomForLabel` is reported only when it has to be, are only tested.
 
 Where the proofs stop:
 - To a proof, a line's width is the sum of what your measure gives for some way of cutting it into pieces. That the pieces are its characters, each with its accents, is only tested. So are the built-in measure, and which characters count as spaces.
@@ -185,6 +193,6 @@ Where the proofs stop:
 - They don't say that a cell's fitted lines are all drawn, in order and aligned, or which junction is drawn. Those are only tested, as are line breaks and controls in the text, that a wrapped line takes as many words as fit, the width that's given to keep words whole, weights, and rules above rows.
 - That a page shows the header and its rows' text just as the unpaged table does, and its row indexes, are only tested.
 - Finding a cell's numbers, lining up their marks and asking for room to show them whole are only tested.
-- They don't rule out a panic. That a line's graphemes make up all of it, that cells are placed from the top down, and that each line fits its cell as it's drawn, are checked on every call.
+- They don't rule out a panic. That a line's graphemes make up all of it, that cells are placed from the top down, that a label is one line, and that each line fits its cell as it's drawn, are checked on every call.
 
-The tests generate tables of awkward text, with spans, groups and rules, in all seven border styles and under four measures. They read the output back, and compare it with a separate model of the least width, the preferences and each cell's text. They compare where lines break, in Chinese, Japanese and other text, with another model, and each page's rows, text and junctions with a third. They also generate amounts in five locales, bad spans, and widths and weights of any size. A script builds the two examples above in a project of its own.
+The tests generate tables of awkward text, with spans, groups and rules, in all seven border styles and under four measures. They read the output back, and compare it with a separate model of the least width, the preferences and each cell's text. They compare where lines break, in Chinese, Japanese and other text, with another model, and each page's rows, text, junctions and label with a third. They also generate amounts in five locales, bad spans, and widths and weights of any size. A script builds the two examples above in a project of its own.

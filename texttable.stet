@@ -42,7 +42,7 @@ pub type Width = characters.Width
 pub type TooNarrow = widths.TooNarrow
 
 // A page of the height `available` can't hold the frame, the header, a line of a row and any label.
-// A height of `needed` is the least that works.
+// A height of `needed` is the least that can.
 pub type TooShort = pages.TooShort
 
 // The table came out `available` wide, and its pages' labels take `needed` even when truncated.
