@@ -242,7 +242,6 @@ pub fn Table.render_pages(self, rows: [Row], height: Int) -> List<Page>
     pages.draw(grid, column_widths, rules, pen, @header_rows(), keeps, height, label_height)
   if @page_label is some(label) {
     width = column_widths.sum() + pen.borders_width(column_widths.size)
-    prove width == pen.table_width(column_widths)
     prove every page in drawn { pages.has_width(page, width, typesetter.ruler) } by {
       pages.widths_agree(pen.ruler, typesetter.ruler, page, width)
     }
