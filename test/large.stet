@@ -1,6 +1,6 @@
 // Renders large tables of several shapes, checks that their lines are equally wide, and times them.
-// Each is also put in pages of half its height, and in labeled pages of 60 lines. The arguments are
-// the number of rows in the longest, and another page height to try.
+// Each is also put in pages of half its height. The arguments are the number of rows in the
+// longest, and another page height to try, with labels and without.
 import texttable { Column, Keep, Span, Table }
 
 // Each takes seconds at most. Work that grew with the square of its size would take many minutes.
@@ -30,11 +30,11 @@ fn time(name: Str, sheet: Table<Int>, row_count: Size) {
   // A page then has to look at all the places within its reach, however many there are.
   together = Table { ..sheet, keep_with: kept }
   time_pages(together, rows, width, lines.size / 2)
-  time_pages(Table { ..sheet, page_label: page_of }, rows, width, 60)
   if Env.args().get(1) is some(argument) {
     height = argument.to_int() else panic("the height has to be a number")
     time_pages(sheet, rows, width, height)
     time_pages(together, rows, width, height)
+    time_pages(Table { ..sheet, page_label: page_of }, rows, width, height)
   }
 }
 
