@@ -171,28 +171,40 @@ fn east_asian(character: Str) -> Int {
 **Size.** A million rows of four wrapped or truncated columns took about 5 seconds and 1.3 GB, and 20 rows of 100,000 columns about a second. Pages of 60 lines take about as long, even if all the rows are kept together. Each page draws its own frame and header, so with one row to a page it took nearly three times as long.
 
 ## What's proved and what's tested
-These are proved for any measure, of every call that returns or is refused:
-- **The lines that `render` returns are equally wide.** They're within `max_width`, and exactly that wide with `should_fill`. A table with columns has a line for each row and for its header.
+These are proved for any measure, of every call that returns or is refused. "Where the proofs stop", below, applies to all of them.
+
+Widths:
+- **The lines that `render` returns are equally wide.** They're within `max_width`, and exactly that wide with `should_fill`. A table with columns has at least as many lines as rows, and one more if it has a header.
 - **Column boundaries line up.** Wherever no span covers a boundary, each line has an upright stroke or a junction there, with the same width of text before it.
-- Every column gets its `min_width`, and every cell the least that it needs, counting the gaps that it spans. That's its widest character other than a space if it wraps, or the narrower of its text and the ellipsis if it's truncated.
-- A table is refused as too narrow just when no widths could do that, and the width that it reports is the least at which some do.
+- Every column gets its `min_width`, and every cell the least width that it needs, counting the gaps that it spans. A wrapped cell needs room for its widest character other than a space, and a truncated one for its text or the ellipsis, whichever is narrower. A decimal cell also needs room for its numbers.
+- A table is refused as too narrow just when those minimums can't fit, and the width that it reports is the least at which they can.
 - A column is narrower than its preference only if the table takes all of `max_width`. It's wider than its `preferred_width` only to meet a minimum, to fill the table or under a span.
+
+Cells:
 - A line that fits its cell is never wrapped or truncated.
-- Wrapping a line puts each character, in order, on exactly one line, except for spaces that it drops, and every such line fits. Truncating one keeps as many whole characters as leave room for the ellipsis, less any spaces at their end, and adds the ellipsis. A fitted cell holds just those lines, in order.
+- Wrapping loses nothing but spaces, repeats nothing and keeps the order, and each line that it makes fits the cell.
 - A wrapped line ends inside a word only if no place to break was found in it, and the next character wouldn't fit. Finding those places is only tested.
+- Truncating keeps as many whole characters as leave room for the ellipsis, less any spaces at their end, and adds the ellipsis.
+- A cell keeps all of its wrapped or truncated lines, in order.
 - No two cells overlap.
+
+Pages:
 - **No page that `render_pages` returns is taller than you allowed,** and the lines of all its pages are equally wide, under the same limits as `render`'s. Column boundaries are in the same places on every page. Only a table with no cells has no pages.
-- A height is refused just when it can't hold the lines that come above the first row, one more line and the bottom of the frame, or the whole table if that has no rows, and then any label. The height that's reported is the least that isn't too short.
-- Each line of the rows is given to exactly one page, in order, except for a rule with no text on it that would start a page. A page ends at the last of the best places within its height, so a row or a run of rows is split only if it wouldn't fit on a page of its own. Finding which kind each place is, and which rules have no text, is only tested.
-- **With a `page_label`, each page gets exactly one more line, made from its own number and the true number of pages.** That line is last, and is spaces and then the label, which is whole if it fits and otherwise truncated. With no label, no line is added or left free. How a label's text is cleaned, and that `NoRoomForLabel` is reported only when it has to be, are only tested.
+- A height is refused just when it can't hold the frame, the header, one line of a row if there are rows, and any label. The height that's reported is the least that can.
+- Each line of the rows is given to exactly one page, in order, except for a rule with no text on it that would start a page. Finding which rules have no text is only tested.
+- Each place where a page could end has a rank, and a page ends at the last of the best-ranked places within its height. The ranks are meant to split a row, or a run of rows, only if it wouldn't fit on a page of its own. That each place gets the right rank is only tested.
+- **With a `page_label`, each page ends with exactly one more line, made from what your function returns for that page's number and the true number of pages.** The label is aligned right, and is whole if it fits and otherwise truncated. With no label, no line is added or left free.
 
 Where the proofs stop:
+- They start from a cell's or a label's text after its line breaks, tabs and controls have been cleaned. That cleaning keeps the rest of your text, such as a page's number, is only tested.
+- They allow any text as the ellipsis, even an empty one. That it's the one you chose, so that a cut always shows, is only tested.
 - To a proof, a line's width is the sum of what your measure gives for some way of cutting it into pieces. That the pieces are its characters, each with its accents, is only tested. So are the built-in measure, and which characters count as spaces.
-- They take the cells as they've been placed. That each is where its `Span` or its group says, with its column's text and settings, is only tested, and so is when `BadSpan` and `BadMeasure` are reported.
-- The first two rules, and `min_width`, are claimed of what `render` draws, and the pages' height, their width and `min_width` of what `render_pages` draws. The others are claimed of their steps, and that each step's answer is handed on to the next is only tested.
-- They don't say that a cell's fitted lines are all drawn, in order and aligned, or which junction is drawn. Those are only tested, as are line breaks and controls in the text, that a wrapped line takes as many words as fit, the width that's given to keep words whole, weights, and rules above rows.
+- They take the cells as they've been placed. That each is where its `Span` or its group says, with its column's text and settings, is only tested.
+- The rules in bold, the pages' width and `min_width` are proved of the finished table. Most others are proved of one step, such as wrapping, and that each step's answer is handed on to the next is only tested.
+- They don't say that a cell's lines are all drawn, in order and aligned, or which junction is drawn. Those are only tested, as are that a wrapped line takes as many words as fit, the width that's given to keep words whole, weights, and rules above rows.
 - That a page shows the header and its rows' text just as the unpaged table does, and its row indexes, are only tested.
-- Finding a cell's numbers, lining up their marks and asking for room to show them whole are only tested.
-- They don't rule out a panic. That a line's graphemes make up all of it, that cells are placed from the top down, that a label is one line, and that each line fits its cell as it's drawn, are checked on every call.
+- Finding a cell's numbers, lining up their marks and working out the room that they need are only tested.
+- When `BadSpan`, `BadMeasure` and `NoRoomForLabel` are reported is only tested.
+- They don't rule out a panic. That a line's characters make up all of it, that cells are placed from the top down, that a label is one line, and that each line fits its cell as it's drawn, are checked on every call.
 
 The tests generate tables of awkward text, with spans, groups and rules, in all seven border styles and under four measures. They read the output back, and compare it with a separate model of the least width, the preferences and each cell's text. They compare where lines break, in Chinese, Japanese and other text, with another model, and each page's rows, text, junctions and label with a third. They also generate amounts in five locales, bad spans, and widths and weights of any size. A script builds the two examples above in a project of its own.
