@@ -182,3 +182,30 @@ test "neighboring columns in one group share a heading" {
     "└───┴───┴───┴─────┴─────┘",
   ]
 }
+
+test "spans that share only some columns keep their words whole if there's room" {
+  sheet = Table { ..ruled(3), has_rule_above: none }
+  rows: List<Entries> = [
+    [over(1, 2, "Reconciliation"), covered(), one("x")],
+    [one("y"), over(1, 2, "Administration"), covered()],
+  ]
+
+  for max_width in 22..=30 {
+    text = Table { ..sheet, max_width }.render(rows).join("\n")
+    expect text.contains("Reconciliation") and text.contains("Administration")
+  }
+
+  expect Table { ..sheet, max_width: 22 }.render(rows) == [
+    "┌────────────────┬───┐",
+    "│ Reconciliation │ x │",
+    "│ y │ Administration │",
+    "└───┴────────────────┘",
+  ]
+
+  expect sheet.render(rows) == [
+    "┌───────────────────┬─────┐",
+    "│ Reconciliation    │ x   │",
+    "│ y      │ Administration │",
+    "└────────┴────────────────┘",
+  ]
+}
