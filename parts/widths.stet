@@ -49,6 +49,20 @@ spec fn holds(widths: [Size], span: SpanDemand) -> Bool {
   span.end <= widths.size and widths[span.start..span.end].sum() >= span.need.least
 }
 
+// Whether the widths also have room for every word, with its indentation.
+spec fn holds_words(widths: [Size], demands: [Demand], spans: [SpanDemand]) -> Bool {
+  meets_minimums(widths, demands, spans)
+    and (every at, demand in demands { widths[at] >= demand.need.words })
+    and (every span in spans { widths[span.start..span.end].sum() >= span.need.words })
+}
+
+// Whether each preference is left to the text, and so is as wide as any word.
+spec fn prefer_their_text(demands: [Demand], spans: [SpanDemand]) -> Bool {
+  (every demand in demands {
+    demand.preferred is none and demand.need.words <= demand.need.full
+  }) and (every span in spans { span.need.words <= span.need.full })
+}
+
 // A column's preference, or its minimum if that's more.
 spec fn Demand.wish(self) -> Int { max(max(@minimum, @need.least), @preferred else @need.full) }
 
@@ -78,6 +92,15 @@ pub fn negotiate(demands: [Demand], spans: [SpanDemand], room: Room) -> List<Siz
   claim if succeeds and room.available is some(available) {
     used = room.borders + result.sum()
     used <= available and (used == available or not room.should_fill)
+  }
+
+  // If any widths that fit have room for every word, these do.
+  claim if succeeds and room.available is some(available) and prefer_their_text(demands, spans) {
+    every other: List<Size> {
+      if holds_words(other, demands, spans) and room.borders + other.sum() <= available {
+        holds_words(result, demands, spans)
+      }
+    }
   }
 
   // A column falls short of its preference only if the room is used up, and exceeds it only to fill

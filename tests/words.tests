@@ -1,0 +1,184 @@
+// Checks the width that's given to keep words whole, on generated tables of known words, at every
+// max_width that matters. The model is written from NOTES.md, and shares no code with the program.
+import texttable { Column, Overflow, Span, Table }
+import ./samples { Few, Reach, Several }
+
+type Length = Int where 1 <= it <= 20
+type Indent = Int where 0 <= it <= 2
+
+// A figure is a decimal-aligned number, which gives even a span a minimum of its own.
+type Content = word(Length) | words(Indent, Length, Length) | figure(Several)
+
+data Setting { minimum: Few, preferred: Several?, weight: Few, overflow: Overflow }
+data Draft { settings: [Setting; 4], rows: [[(Reach, Content); 4]; 3] }
+
+// Each word repeats a letter of its own, so that it can be found in the output.
+data Word { indent: Size, text: Text }
+
+// `least` is the width that a cell can't do without. Only a cell that wraps has `words`.
+data Cell { left: Size, right: Size, text: Text, is_figure: Bool, least: Size, words: List<Word> }
+
+data Sheet { settings: [Setting; 4], rows: List<List<Cell>> }
+
+const gap = 3
+
+fn line_of(words: [Word]) -> Text {
+  words.map(word => " ".repeat(word.indent) + word.text).join(" ")
+}
+
+fn Sheet.new(draft: Draft) -> Sheet {
+  var rows = List<List<Cell>>(), letter = u8('a')
+  for places in draft.rows {
+    var cells = List<Cell>(), left = 0
+    while left < 4 {
+      (reach, content) = places[left]
+      (first, second) = ("{Char(letter)}", "{Char(letter + 1)}")
+      words: List<Word> = match content {
+        :word(length) => [Word { indent: 0, text: first.repeat(length) }]
+        :words(indent, length, other) => [
+          Word { indent, text: first.repeat(length) },
+          Word { indent: 0, text: second.repeat(other) },
+        ]
+        :figure(_) => []
+      }
+
+      digits = if content is :figure(count) { count } else { 0 }
+      cells.push(Cell {
+        left,
+        right: min(left + reach, 4),
+        text: line_of(words) + "7".repeat(digits),
+        is_figure: words.is_empty(),
+        least: if words.is_empty() { digits } else { 1 },
+        words: if draft.settings[left].overflow is :wrap { words } else { [] },
+      })
+
+      left += reach
+      letter += 2
+    }
+
+    rows.push(cells)
+  }
+
+  Sheet { settings: draft.settings, rows }
+}
+
+fn Sheet.cells(self) -> List<Cell> { @rows.flat_map(row => row) }
+
+fn text_at(row: List<Cell>, at: Size) -> Text {
+  row.first_where(cell => cell.left == at)?.text else ""
+}
+
+fn span_at(row: List<Cell>, at: Size) -> Span {
+  cell = row.first_where(each => each.left == at) else return Span {}
+  Span { columns: cell.right - cell.left, align: if cell.is_figure { :decimal } else { none } }
+}
+
+// This adds an empty row, which asks for no width, so that the last line shows every boundary.
+fn Sheet.render(self, max_width: Int?) -> List<Text> {
+  columns = List.filled_by(4, at => Column<List<Cell>> {
+    text: text_at(_, at),
+    span: span_at(_, at),
+    min_width: @settings[at].minimum,
+    preferred_width: @settings[at].preferred,
+    weight: @settings[at].weight,
+    overflow: @settings[at].overflow,
+  })
+
+  Table { columns, max_width, border: :ascii }.render(@rows + [[]])
+}
+
+fn column_widths(lines: [Text]) -> List<Int> {
+  lines[lines.size - 1].trim_chars("+").split('+').map(stroke => stroke.size - 2)
+}
+
+// Boundary `to` has to be at least this far to the right of boundary `from`.
+data Bound { from: Size, to: Size, distance: Int }
+
+fn Cell.bound(self, width: Int) -> Bound {
+  Bound { from: @left, to: @right, distance: width + gap }
+}
+
+// Returns the width of the narrowest table that's within the bounds, or none if they conflict.
+fn least_width(bounds: [Bound]) -> Int? {
+  var places = List.filled(5, 0)
+  for _ in 0..5 {
+    for Bound { from, to, distance } in bounds {
+      places[to] = max(places[to], places[from] + distance)
+    }
+  }
+
+  if bounds.any(bound => places[bound.to] - places[bound.from] < bound.distance) { return none }
+  places[4] + 1
+}
+
+fn Sheet.minimums(self) -> List<Bound> {
+  List.filled_by(4, at => Bound { from: at, to: at + 1, distance: @settings[at].minimum + gap })
+    + @cells().map(cell => cell.bound(cell.least))
+}
+
+// Returns the most that a column may be given for the sake of words, if it has a preferred_width.
+fn Sheet.limit(self, at: Size) -> Int? {
+  var limit = max(try @settings[at].preferred, @settings[at].minimum)
+  for cell in @cells() {
+    if (cell.left, cell.right) == (at, at + 1) { limit = max(limit, cell.least) }
+  }
+
+  limit
+}
+
+fn Sheet.limits(self) -> List<Bound> {
+  List
+    .filled_by(4, at => Size(at))
+    .filter_map(at => Bound { from: at + 1, to: at, distance: -(try @limit(at)) - gap })
+}
+
+fn Sheet.room_for_words(self) -> List<Bound> {
+  @cells().flat_map(cell => cell.words.map(word => cell.bound(word.indent + word.text.size)))
+}
+
+fn expect_whole_words(sheet: Sheet, lines: [Text]) {
+  for word in sheet.cells().flat_map(cell => cell.words) {
+    expect lines.any(line => line.contains(line_of([word])))
+  }
+}
+
+test "with no preferred_width, no word is cut if any choice of widths has room for them all" (
+  draft: Draft,
+) {
+  var sheet = Sheet(draft)
+  for edit setting in sheet.settings { setting.preferred = none }
+  least = least_width(sheet.minimums() + sheet.room_for_words()) else panic("nothing limits it")
+  for max_width in least..least + 8 { expect_whole_words(sheet, sheet.render(max_width)) }
+  expect_whole_words(sheet, sheet.render(none))
+}
+
+test "no word is cut if there's room for them all within each preferred_width" (draft: Draft) {
+  var sheet = Sheet(draft)
+
+  // Most tables have some word that a preference cuts, so preferences are dropped until none does.
+  for at in 0..4 {
+    if least_width(sheet.minimums() + sheet.limits() + sheet.room_for_words()) is none {
+      sheet.settings[at].preferred = none
+    }
+  }
+
+  least = least_width(sheet.minimums() + sheet.limits() + sheet.room_for_words())
+    else panic("nothing limits it")
+
+  for max_width in least..least + 8 { expect_whole_words(sheet, sheet.render(max_width)) }
+}
+
+test "no word takes a column past its preferred_width" (draft: Draft) {
+  sheet = Sheet(draft)
+  least = least_width(sheet.minimums()) else panic("nothing limits it")
+  for max_width in least..least + 50 {
+    for at, width in column_widths(sheet.render(max_width)) {
+      // What a span lacks of its minimum can go to its last column.
+      if sheet.cells().any(cell => cell.left < at and cell.right == at + 1 and cell.least > gap) {
+        continue
+      }
+
+      if sheet.limit(at) is some(limit) { expect width <= limit }
+    }
+  }
+}
