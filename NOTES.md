@@ -17,6 +17,7 @@
 11. Rules 1 to 8 hold across all the pages together, so every line is equally wide, and boundaries and decimal marks line up from page to page.
 12. If I set a label, every page has exactly one, made from its own number and the true number of pages.
 13. If I set no label, no page has a line for one or leaves room for one. Unpaged tables ignore the setting.
+14. If no column has a `preferred_width`, and some choice of widths that meets the minimums and `max_width` has room for every word of every wrapping cell, with its indentation, then wrapping cuts no word.
 
 ## Other rules
 - The measure is asked about one character as a person sees it (a grapheme), and must give a space 1, since lines are padded with spaces.
@@ -40,6 +41,7 @@
 - A dot that has digits only after it isn't a decimal mark if it ends an abbreviation, as in `Rs.5` and `S/.5`, or if those digits have a mark of their own, as in `₹.75.00`.
 - A spanning cell takes its overflow and decimal mark from its first column. Its numbers line up with those that span the same columns.
 - If all of a span's columns have a `preferred_width`, or there's too little room for whole words, what it lacks of its minimum goes to its last column.
+- What a span's words lack is shared by weight. If that leaves no room for some word, and other widths have room for all, the round that keeps words whole gives the narrowest of those, with each boundary as far left as it can be. No word takes a column past its `preferred_width`.
 - Where columns have an equal right to a unit of width, the leftmost gets it.
 - Where a wide horizontal stroke can't fill a rule exactly, hyphens make up the rest, or spaces if the measure doesn't make a hyphen 1 wide.
 - A measure has to give usable widths for the style's glyphs and the ellipsis, even those that a table doesn't draw.

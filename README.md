@@ -151,7 +151,7 @@ A label is the last of its page's `lines`, even if it's empty, and counts toward
 
 **Wrapping.** A line breaks at whitespace, after a zero-width space, before a Chinese or Japanese letter, and between such a letter and a word or a number that follows it. Closing punctuation stays with the letter, and a sign or an opening bracket with what follows, so `合計：-1,200円` can break on either side of `計：` and before `円`. The text between two such places is cut only if it's wider than its cell, and indentation is dropped if the first word doesn't fit after it. This is a simple rule, and not all of Unicode's line breaking: it doesn't break after a hyphen, for example, and a line may begin with a small kana. NOTES.md has it in full.
 
-**Spans.** A span reaches down and to the right. The functions of the places that it covers aren't called. If it wants more width than its columns have, those with no `preferred_width` share the rest by weight. If it wants more height, its last row grows.
+**Spans.** A span reaches down and to the right. The functions of the places that it covers aren't called. If it wants more width than its columns have, those with no `preferred_width` share the rest by weight. Where spans overlap and those shares would cut a word, the columns that they have in common get more, if that keeps every word whole. If a span wants more height, its last row grows.
 
 **Decimals.** In a `:decimal` cell, a line with a digit lines up on its mark, or on the end of its first number if it has no mark, so `(1,200)`, `5%` and `3.25` all agree. Such a line is never wrapped or truncated, so give a note that has digits in it another `align` through its `Span`. Other lines are aligned right.
 
@@ -179,6 +179,7 @@ Widths:
 - Every column gets its `min_width`, and every cell the least width that it needs, counting the gaps that it spans. A wrapped cell needs room for its widest character other than a space, and a truncated one for its text or the ellipsis, whichever is narrower. A decimal cell also needs room for its numbers.
 - A table is refused as too narrow just when those minimums can't fit, and the width that it reports is the least at which they can.
 - A column is narrower than its preference only if the table takes all of `max_width`. It's wider than its `preferred_width` only to meet a minimum, to fill the table or under a span.
+- If no column has a `preferred_width`, and any choice of widths that meets the minimums and `max_width` gives each cell the room that its words ask for, the widths that are chosen do too. Working out what a cell's words ask for is only tested.
 
 Cells:
 - A line that fits its cell is never wrapped or truncated.
@@ -201,10 +202,10 @@ Where the proofs stop:
 - To a proof, a line's width is the sum of what your measure gives for some way of cutting it into pieces. That the pieces are its characters, each with its accents, is only tested. So are the built-in measure, and which characters count as spaces.
 - They take the cells as they've been placed. That each is where its `Span` or its group says, with its column's text and settings, is only tested.
 - The rules in bold, the pages' width and `min_width` are proved of the finished table. Most others are proved of one step, such as wrapping, and that each step's answer is handed on to the next is only tested.
-- They don't say that a cell's lines are all drawn, in order and aligned, or which junction is drawn. Those are only tested, as are that a wrapped line takes as many words as fit, the width that's given to keep words whole, weights, and rules above rows.
+- They don't say that a cell's lines are all drawn, in order and aligned, or which junction is drawn. Those are only tested, as are that a wrapped line takes as many words as fit, the width that's given to keep words whole beside a `preferred_width` or with no `max_width`, weights, and rules above rows.
 - That a page shows the header and its rows' text just as the unpaged table does, and its row indexes, are only tested.
 - Finding a cell's numbers, lining up their marks and working out the room that they need are only tested.
 - When `BadSpan`, `BadMeasure` and `NoRoomForLabel` are reported is only tested.
 - They don't rule out a panic. That a line's characters make up all of it, that cells are placed from the top down, that a label is one line, and that each line fits its cell as it's drawn, are checked on every call.
 
-The tests generate tables of awkward text, with spans, groups and rules, in all seven border styles and under four measures. They read the output back, and compare it with a separate model of the least width, the preferences and each cell's text. They compare where lines break, in Chinese, Japanese and other text, with another model, and each page's rows, text, junctions and label with a third. They also generate amounts in five locales, bad spans, and widths and weights of any size. A script builds the two examples above in a project of its own.
+The tests generate tables of awkward text, with spans, groups and rules, in all seven border styles and under four measures. They read the output back, and compare it with a separate model of the least width, the preferences and each cell's text. They compare where lines break, in Chinese, Japanese and other text, with another model, and each page's rows, text, junctions and label with a third. Tables of known words are compared, at many widths, with a model of the room that their words need. The tests also generate amounts in five locales, bad spans, and widths and weights of any size. A script builds the two examples above in a project of its own.

@@ -57,10 +57,10 @@ spec fn holds_words(widths: [Size], demands: [Demand], spans: [SpanDemand]) -> B
 }
 
 // Whether each preference is left to the text, and so is as wide as any word.
-spec fn prefer_their_text(demands: [Demand], spans: [SpanDemand]) -> Bool {
-  (every demand in demands {
+spec fn prefer_their_text(demands: [Demand]) -> Bool {
+  every demand in demands {
     demand.preferred is none and demand.need.words <= demand.need.full
-  }) and (every span in spans { span.need.words <= span.need.full })
+  }
 }
 
 // A column's preference, or its minimum if that's more.
@@ -95,7 +95,7 @@ pub fn negotiate(demands: [Demand], spans: [SpanDemand], room: Room) -> List<Siz
   }
 
   // If any widths that fit have room for every word, these do.
-  claim if succeeds and room.available is some(available) and prefer_their_text(demands, spans) {
+  claim if succeeds and room.available is some(available) and prefer_their_text(demands) {
     every other: List<Size> {
       if holds_words(other, demands, spans) and room.borders + other.sum() <= available {
         holds_words(result, demands, spans)
@@ -124,14 +124,21 @@ pub fn negotiate(demands: [Demand], spans: [SpanDemand], room: Room) -> List<Siz
   weights = demands.map(demand => demand.weight)
   words = word_widths(demands, spans, preferences)
   var widths = if words.sum() <= total { copy words } else { minimums }
-  spec start = widths
+  spec least_start = widths
   grow(edit widths, words, weights, total)
+  prove every span in spans { holds(widths, span) } by { still_holds(least_start, widths, span) }
+  pack_words(edit widths, demands, spans, preferences, total)
+  spec start = widths
   grow(edit widths, preferences, weights, total)
   if room.should_fill {
     grow(edit widths, List.filled(widths.size, total), weights, total)
   }
 
   prove every span in spans { holds(widths, span) } by { still_holds(start, widths, span) }
+  prove every span in spans {
+    widths[span.start..span.end].sum() >= start[span.start..span.end].sum()
+  }
+
   widths
 }
 
@@ -181,12 +188,98 @@ fn word_widths(demands: [Demand], spans: [SpanDemand], preferences: [Size]) -> L
     is_spanned(at, spans) or result[at] <= max(demand.least(), preferences[at])
   }
 
-  var widths: List<Size> = List.filled_by(
+  var widths = word_floors(demands, preferences)
+  spread_spans(edit widths, preferences, demands, spans, need => max(need.least, need.words))
+  holding_spans(widths, spans)
+}
+
+// Does the same for just the cells that are in one column.
+fn word_floors(demands: [Demand], preferences: [Size]) -> List<Size> {
+  List.filled_by(
     demands.size,
     at => max(demands[at].least(), min(demands[at].need.words, preferences[at])),
   )
-  spread_spans(edit widths, preferences, demands, spans, need => max(need.least, need.words))
-  holding_spans(widths, spans)
+}
+
+// Spans that overlap can need less than their shares by weight, if they use the columns that they
+// have in common. So widths that cut a word give way to the narrowest that don't, if those fit.
+fn pack_words(
+  edit widths: List<Size>,
+  demands: [Demand],
+  spans: [SpanDemand],
+  preferences: [Size],
+  total: Int,
+) {
+  require spans.all(span => span.end <= demands.size)
+  require widths.size == demands.size, preferences.size == demands.size
+  claim widths == old widths or (meets_minimums(widths, demands, spans) and widths.sum() <= total)
+  claim every at, demand in demands {
+    is_spanned(at, spans)
+      or widths[at] <= max((old widths)[at], max(demand.least(), preferences[at]))
+  }
+
+  claim if every at, demand in demands {
+    demand.preferred is none and demand.need.words <= preferences[at]
+  } {
+    every other: List<Size> {
+      if holds_words(other, demands, spans) and other.sum() <= total {
+        holds_words(widths, demands, spans)
+      }
+    }
+  }
+
+  floors = word_floors(demands, preferences)
+  asks = spans.map(span => word_ask(span, demands, preferences))
+  if are_enough(widths, floors, asks) { return }
+  packed = holding_spans(floors, sparing_preferred(asks, demands, preferences))
+  if packed.sum() <= total { widths = packed }
+}
+
+// Returns a span whose minimum is what keeps its words whole, as far as the preferences allow.
+fn word_ask(span: SpanDemand, demands: [Demand], preferences: [Size]) -> SpanDemand {
+  claim result.start == span.start
+    and result.end == span.end
+    and result.need.least >= span.need.least
+  claim if demands[span.start].preferred is none {
+    result.need.least == max(span.need.least, span.need.words)
+  }
+
+  (start, end) = (span.start, span.end)
+  is_fixed = demands[start..end].all(demand => demand.preferred is not none)
+  words = if is_fixed {
+    min(span.need.words, preferences[start..end].sum())
+  } else {
+    span.need.words
+  }
+
+  SpanDemand { start, end, need: Need { least: max(span.need.least, words) } }
+}
+
+// `holding_spans` gives what a span lacks to its last column. If that has a preferred_width, this
+// adds a shorter span, which asks the columns before it for the rest.
+fn sparing_preferred(
+  spans: [SpanDemand],
+  demands: [Demand],
+  preferences: [Size],
+) -> List<SpanDemand> {
+  claim every span in spans { result.has(span) }
+  claim every part in result {
+    any span in spans { part.start == span.start and part.end <= span.end }
+  }
+
+  claim if every demand in demands { demand.preferred is none } { result == spans }
+
+  var shorter = List<SpanDemand>()
+  for span in spans {
+    var rest = span.need.least
+    for last in reverse span.start + 1..span.end {
+      if demands[last].preferred is none or rest <= preferences[last] { break }
+      rest -= preferences[last]
+      shorter.push(SpanDemand { start: span.start, end: last, need: Need { least: rest } })
+    }
+  }
+
+  spans + shorter
 }
 
 // Shares what each span lacks among its columns by their weights. Short spans go first, since a
@@ -220,8 +313,9 @@ fn holding_spans(floors: [Size], spans: [SpanDemand]) -> List<Size> {
   }
 
   by_end = spans.group_by(span => span.end)
-  var widths = List<Size>()
+  var widths = List<Size>(), sums: List<Size> = [0]
   for at, floor in floors {
+    invariant are_sums(sums, widths)
     invariant widths.size == at and every done, width in widths { width >= floors[done] }
     invariant every span in spans { span.end > at or holds(widths, span) }
     invariant every other: List<Size> {
@@ -230,7 +324,9 @@ fn holding_spans(floors: [Size], spans: [SpanDemand]) -> List<Size> {
 
     ending = by_end.get(at + 1) else []
     prove every span in ending { span.end == at + 1 and spans.has(span) }
-    widths.push(max(floor, lack_after(widths, ending)))
+    width = max(floor, lack_after(sums, ending))
+    widths.push(width)
+    sums.push(sums[at] + width)
   }
 
   widths
@@ -242,20 +338,37 @@ spec fn covers(widths: [Size], floors: [Size], spans: [SpanDemand]) -> Bool {
     and (every span in spans { holds(widths, span) })
 }
 
+fn are_enough(widths: [Size], floors: [Size], spans: [SpanDemand]) -> Bool {
+  require widths.size == floors.size, spans.all(span => span.end <= floors.size)
+  claim result == covers(widths, floors, spans)
+
+  (every at, floor in floors { widths[at] >= floor })
+    and spans.all(span => widths[span.start..span.end].sum() >= span.need.least)
+}
+
 // Whether no boundary between columns is further right with these widths than with the other ones.
 spec fn never_ahead(widths: [Size], other: [Size]) -> Bool {
   widths.size <= other.size
     and every end in 0..=widths.size { widths[..end].sum() <= other[..end].sum() }
 }
 
-// Returns how wide the next column has to be, for these spans that end with it.
-fn lack_after(widths: [Size], spans: [SpanDemand]) -> Size {
-  claim every span in spans { widths[span.start..].sum() + result >= span.need.least }
-  claim result == 0 or any span in spans { widths[span.start..].sum() + result == span.need.least }
+// Whether `sums` has the width before each boundary between columns.
+spec fn are_sums(sums: [Size], widths: [Size]) -> Bool {
+  sums.size == widths.size + 1 and every end, sum in sums { sum == widths[..end].sum() }
+}
 
+// Returns how wide the next column has to be, for these spans that end with it.
+fn lack_after(sums: [Size], spans: [SpanDemand]) -> Size {
+  spec last = sums.size - 1
+
+  claim every span in spans { sums[last] - sums[span.start] + result >= span.need.least }
+  claim result == 0
+    or any span in spans { sums[last] - sums[span.start] + result == span.need.least }
+
+  so_far = sums[sums.size - 1]
   var lack = 0
   for span in spans {
-    lack = max(lack, span.need.least - widths[span.start..].sum())
+    lack = max(lack, span.need.least - (so_far - sums[span.start]))
   }
 
   lack

@@ -10,6 +10,7 @@ fn number(row: Int) -> Text { "{row}" }
 fn amount(row: Int) -> Text { "{(row * 7919 % 1_000_003).with_commas()}.{row % 100}" }
 fn repeated(row: Int, text: Str, times: Int) -> Text { text.repeat(times + row % 3) }
 fn down(_row: Int, rows: Int) -> Span { Span { rows } }
+fn across(_row: Int, columns: Int) -> Span { Span { columns } }
 fn kept(_row: Int) -> Keep { :both }
 fn page_of(page: Int, count: Int) -> Text { "Page {page} of {count}" }
 
@@ -91,4 +92,13 @@ fn main() {
   }
 
   time("many columns and spans", wide, 20)
+
+  var fixed = Table<Int> {
+    columns: List.filled(count, Column { text: number, preferred_width: 5 }),
+    max_width: 6 * count,
+  }
+
+  fixed.columns[0].text = repeated(_, "x", 8 * count)
+  fixed.columns[0].span = across(_, count)
+  time("long words across many columns that have a preferred width", fixed, 20)
 }
