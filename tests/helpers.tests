@@ -17,3 +17,8 @@ pub fn wrapped(text: Str, width: Int) -> List<Text> {
   sheet = Table { ..titled([""]), border: :blank, max_width: width }
   sheet.render([[text]]).map(line => "{line.trim_end()}")
 }
+
+// Reads the columns' widths from the last line of a table that has the default border and padding.
+pub fn column_widths(lines: [Text]) -> List<Int> {
+  lines[lines.size - 1].split_text("┴").map(part => part.count("─") - 2)
+}

@@ -1,6 +1,7 @@
 // Checks the width that's given to keep words whole, on generated tables of known words, at every
 // max_width that matters. The model is written from NOTES.md, and shares no code with the program.
 import texttable { Column, Overflow, Span, Table }
+import ./helpers { column_widths }
 import ./samples { Few, Reach, Several }
 
 type Length = Int where 1 <= it <= 20
@@ -84,11 +85,7 @@ fn Sheet.render(self, max_width: Int?) -> List<Text> {
     overflow: @settings[at].overflow,
   })
 
-  Table { columns, max_width, border: :ascii }.render(@rows + [[]])
-}
-
-fn column_widths(lines: [Text]) -> List<Int> {
-  lines[lines.size - 1].trim_chars("+").split('+').map(stroke => stroke.size - 2)
+  Table { columns, max_width }.render(@rows + [[]])
 }
 
 // Boundary `to` has to be at least this far to the right of boundary `from`.
