@@ -231,7 +231,10 @@ fn pack_words(
   floors = word_floors(demands, preferences)
   asks = spans.map(span => word_ask(span, demands, preferences))
   if are_enough(widths, floors, asks) { return }
-  packed = holding_spans(floors, sparing_preferred(asks, demands, preferences))
+
+  // A span's minimum may already have taken a column past its preference.
+  limits: List<Size> = List.filled_by(widths.size, at => max(widths[at], preferences[at]))
+  packed = holding_spans(floors, sparing_preferred(asks, demands, limits))
   if packed.sum() <= total { widths = packed }
 }
 
@@ -256,12 +259,8 @@ fn word_ask(span: SpanDemand, demands: [Demand], preferences: [Size]) -> SpanDem
 }
 
 // `holding_spans` gives what a span lacks to its last column. If that has a preferred_width, this
-// adds a shorter span, which asks the columns before it for the rest.
-fn sparing_preferred(
-  spans: [SpanDemand],
-  demands: [Demand],
-  preferences: [Size],
-) -> List<SpanDemand> {
+// adds a shorter span, which asks the columns before it for what's past that column's limit.
+fn sparing_preferred(spans: [SpanDemand], demands: [Demand], limits: [Size]) -> List<SpanDemand> {
   claim every span in spans { result.has(span) }
   claim every part in result {
     any span in spans { part.start == span.start and part.end <= span.end }
@@ -273,8 +272,8 @@ fn sparing_preferred(
   for span in spans {
     var rest = span.need.least
     for last in reverse span.start + 1..span.end {
-      if demands[last].preferred is none or rest <= preferences[last] { break }
-      rest -= preferences[last]
+      if demands[last].preferred is none or rest <= limits[last] { break }
+      rest -= limits[last]
       shorter.push(SpanDemand { start: span.start, end: last, need: Need { least: rest } })
     }
   }

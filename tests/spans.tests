@@ -209,3 +209,15 @@ test "spans that share only some columns keep their words whole if there's room"
     "└────────┴────────────────┘",
   ]
 }
+
+test "a column that overlapping numbers took past its preference can stay so, to keep a word whole" {
+  figure = Entry { text: "777777", span: Span { columns: 2, align: :decimal } }
+  var sheet = Table { ..ruled(4), has_rule_above: none, max_width: 19 }
+  sheet.columns[1].preferred_width = 0
+  rows: List<Entries> = [
+    [figure, covered(), one("a"), one("bc")],
+    [one("d"), figure, covered(), one("e")],
+  ]
+
+  expect sheet.render(rows)[1..3] == ["│ 777777 │ a │ bc │", "│ d │ 777777 │ e  │"]
+}
