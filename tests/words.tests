@@ -171,11 +171,94 @@ test "no word takes a column past its preferred_width" (draft: Draft) {
   for max_width in least..least + 50 {
     for at, width in column_widths(sheet.render(max_width)) {
       // What a span lacks of its minimum can go to its last column.
-      if sheet.cells().any(cell => cell.left < at and cell.right == at + 1 and cell.least > gap) {
-        continue
-      }
+      if sheet.cells().any(cell => cell.is_spanning_figure() and cell.right == at + 1) { continue }
 
       if sheet.limit(at) is some(limit) { expect width <= limit }
     }
+  }
+}
+
+// Returns the least max_width at which a word can be whole. Its indentation can be dropped.
+fn Sheet.width_for(self, cell: Cell, word: Word) -> Int {
+  least_width(@minimums() + [cell.bound(word.text.size)]) else panic("nothing limits it")
+}
+
+// Returns a word that's as wide, but may break wherever it's past this width.
+fn Word.breaking_past(self, width: Int) -> Word {
+  kept = min(width - @indent, @text.size)
+  Word { ..self, text: @text[..kept] + "\u{200b}{@text[..1]}".repeat(@text.size - kept) }
+}
+
+fn Sheet.with_words(self, changed: fn(Cell, Word) -> Word) -> Sheet {
+  rows = @rows.map(row => row.map(cell => {
+    words = cell.words.map(word => changed(cell, word))
+    if words.is_empty() { cell } else { Cell { ..cell, text: line_of(words), words } }
+  }))
+
+  Sheet { ..self, rows }
+}
+
+test "a word that can't be whole gets just what it would if it could break at its fair share" (
+  draft: Draft,
+) {
+  sheet = Sheet(draft)
+  least = least_width(sheet.minimums()) else panic("nothing limits it")
+  for max_width in least..least + 20 {
+    breakable = sheet.with_words((cell, word) => if sheet.width_for(cell, word) <= max_width {
+      word
+    } else {
+      word.breaking_past(max_width * (cell.right - cell.left) / 4)
+    })
+
+    expect column_widths(sheet.render(max_width)) == column_widths(breakable.render(max_width))
+  }
+}
+
+// Expects a word to be whole as soon as it can be, if the other cells' words can break anywhere.
+fn expect_word_first(sheet: Sheet, cell: Cell, word: Word, in_its_cell: fn(Word) -> Word) {
+  var alone = sheet.with_words((other, its) => if other == cell {
+    in_its_cell(its)
+  } else {
+    its.breaking_anywhere()
+  })
+
+  // No word may take a column past its preferred_width, even by moving a spanning figure's minimum.
+  for other in sheet.cells() {
+    if other != cell and not other.is_spanning_figure() { continue }
+    for edit setting in alone.settings[other.left..other.right] { setting.preferred = none }
+  }
+
+  expect alone.render(sheet.width_for(cell, word)).any(line => line.contains(word.text))
+}
+
+fn Cell.is_spanning_figure(self) -> Bool { @least > gap and @right > @left + 1 }
+
+fn Word.breaking_anywhere(self) -> Word { Word { ..self, indent: 0 }.breaking_past(1) }
+
+test "a word that can be whole comes before any preference, whatever the minimums are" (
+  draft: Draft,
+) {
+  sheet = Sheet(draft)
+  for cell in sheet.cells() {
+    for word in cell.words {
+      expect_word_first(sheet, cell, word, its => if its == word {
+        Word { ..word, indent: 0 }
+      } else {
+        its.breaking_anywhere()
+      })
+    }
+  }
+}
+
+test "a word that can be whole comes first, even if its indentation or its cell's other word can't" (
+  draft: Draft,
+) {
+  var sheet = Sheet(draft)
+
+  // When a cell can't have all that it asks for, a spanning figure shares the round with it.
+  for edit row in sheet.rows { row.retain(cell => not cell.is_spanning_figure()) }
+
+  for cell in sheet.cells() {
+    for word in cell.words { expect_word_first(sheet, cell, word, its => its) }
   }
 }
