@@ -32,6 +32,7 @@
 - The half-width `ｰ` counts as `ー`. Other forms of the listed signs, such as `｡ ､ ＋ －`, don't count, so `残高－1,200` has no place to break after `高`.
 - A Chinese or Japanese letter is any character of the Han, Hiragana or Katakana script, so `々` and `〇` count. Brackets may be narrow or wide. The straight quotes `"` and `'` neither open nor close, and nor do `<` and `>`.
 - Each place where a line may break also ends a word when columns are given width so that words needn't be cut.
+- In the round that keeps words whole, a word that can't be whole at any choice of widths that meets the minimums and `max_width` asks for no more than its cell's fair share. That's `max_width` times the number of columns that the cell covers, divided by the table's number of columns, rounded down, and it counts any gaps that the cell spans. A word that fits only without its indentation can be whole, so it asks for both.
 - Indentation stays on a wrapped line's first part, if the first word fits after it, and is otherwise dropped. When columns are given width, the first word asks for room for its indentation too, even if that's one space.
 - An accent with no letter, or a sign such as U+0600 with nothing after it, is shown on a no-break space, so that it can't join the padding or a border.
 - Direction overrides, embeddings and isolates are shown as U+FFFD. Right-to-left text isn't reordered.

@@ -147,7 +147,9 @@ A label is the last of its page's `lines`, even if it's empty, and counts toward
 `render_pages` has the same failures, and after them `TooShort { needed, available }`, if the height can't hold the frame, the header with its rule, one line of a row and any label. A height of `needed` is the least that isn't too short. Labels are made last, and can fail with a `BadMeasure` of their own, or with `NoRoomForLabel { needed, available }` if the table is narrower than both a label and the ellipsis. There `available` is the table's own width.
 
 ## How it behaves
-**Widths.** A column's minimum is its `min_width`, or more if its cells need it for their widest character, their ellipsis or their numbers. Each column starts there, and the remaining width is handed out by weight, in rounds: first so that words needn't be cut, then up to the preferences, and then to fill the table if you asked. Set `min_width` if you'd rather be refused than see a very narrow column.
+**Widths.** A column's minimum is its `min_width`, or more if its cells need it for their widest character, their ellipsis or their numbers. Each column starts there, and the remaining width is handed out by weight, in rounds: first so that words needn't be cut, then up to the preferences, and then to fill the table if you asked.
+
+A word that can be whole comes before its neighbors' preferences, even if that leaves one of them just an ellipsis. A `min_width` protects a column from that, and the table is refused if it can't be met. Some words, such as a long URL, can't be whole at any choice of widths that meets the minimums and `max_width`. In the first round, such a word asks for no more than its cell's fair share: `max_width` times the number of columns that the cell covers, divided by the table's number of columns, rounded down. Other words, even in the same cell, ask for their whole width, as far as any `preferred_width` of their own columns allows.
 
 **Wrapping.** A line breaks at whitespace, after a zero-width space, before a Chinese or Japanese letter, and between such a letter and a word or a number that follows it. Closing punctuation stays with the letter, and a sign or an opening bracket with what follows, so `合計：-1,200円` can break on either side of `計：` and before `円`. The text between two such places is cut only if it's wider than its cell, and indentation is dropped if the first word doesn't fit after it. This is a simple rule, and not all of Unicode's line breaking: it doesn't break after a hyphen, for example, and a line may begin with a small kana. NOTES.md has it in full.
 
@@ -179,7 +181,7 @@ Widths:
 - Every column gets its `min_width`, and every cell the least width that it needs, counting the gaps that it spans. A wrapped cell needs room for its widest character other than a space, and a truncated one for its text or the ellipsis, whichever is narrower. A decimal cell also needs room for its numbers.
 - A table is refused as too narrow just when those minimums can't fit, and the width that it reports is the least at which they can.
 - A column is narrower than its preference only if the table takes all of `max_width`. It's wider than its `preferred_width` only to meet a minimum, to fill the table or under a span.
-- If no column has a `preferred_width`, and any choice of widths that meets the minimums and `max_width` gives each cell the room that its words ask for, the widths that are chosen do too. Working out what a cell's words ask for is only tested.
+- If no column has a `preferred_width`, and any choice of widths that meets the minimums and `max_width` gives each cell the room that its words ask for, the widths that are chosen do too. Working out what a cell's words ask for, including which can't be whole and their fair share, is only tested.
 
 Cells:
 - A line that fits its cell is never wrapped or truncated.

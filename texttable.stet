@@ -287,6 +287,7 @@ fn Table.lay_out(self, rows: [Row]) -> Layout? {
   grid.align_decimals(@columns.map(column => column.decimal_mark), typesetter.ruler)
 
   pen = Pen(@border, @padding, typesetter.ruler)
+  @limit_words(edit grid, pen, typesetter)
   column_widths = @negotiate_widths(grid, pen)
   grid.fit(column_widths, pen.gap(), typesetter)
   Layout { grid, column_widths, rules: @rules(header_rows, rows), pen, typesetter }
@@ -358,6 +359,18 @@ fn Table.rules(self, header_rows: Size, rows: [Row]) -> List<Bool> {
   rules
 }
 
+// A word that will be cut at any choice of widths mustn't take all the room from its neighbors.
+fn Table.limit_words(self, edit grid: Grid, pen: Pen, typesetter: Typesetter) {
+  claim grid.row_count == old grid.row_count and grid.column_count == old grid.column_count
+  claim every ruler: Ruler {
+    if (old grid).is_measured(ruler) { grid.is_measured(ruler) }
+  }
+
+  max_width = @max_width else return
+  reach = widths.reach(@demands(grid), grid.span_demands(pen.gap()), @room(pen)) else return
+  grid.limit_words(max_width, reach, pen.gap(), typesetter)
+}
+
 // Whether the widths meet every minimum that the user set, and leave every cell what it needs.
 spec fn Table.can_use(self, widths: [Size], grid: Grid, pen: Pen) -> Bool {
   @meets_minimums(widths) and grid.fits_in(widths, pen.gap())
@@ -403,6 +416,10 @@ fn Table.negotiate_widths(self, grid: Grid, pen: Pen) -> List<Size> {
       }
   }
 
+  widths.negotiate(@demands(grid), grid.span_demands(pen.gap()), @room(pen))
+}
+
+fn Table.demands(self, grid: Grid) -> List<Demand> {
   needs = grid.column_needs()
   var demands = List<Demand>()
   for at, column in @columns {
@@ -414,10 +431,13 @@ fn Table.negotiate_widths(self, grid: Grid, pen: Pen) -> List<Size> {
     })
   }
 
-  borders_width = pen.borders_width(@columns.size)
-  widths.negotiate(demands, grid.span_demands(pen.gap()), Room {
+  demands
+}
+
+fn Table.room(self, pen: Pen) -> Room {
+  Room {
     available: @max_width,
-    borders: borders_width,
+    borders: pen.borders_width(@columns.size),
     should_fill: @should_fill,
-  })
+  }
 }

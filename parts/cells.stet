@@ -1,7 +1,7 @@
 // A cell's text: what width it needs, and how it's fitted to the width that it gets.
 import ./characters { Ruler, spaces_have_width, total_width, widths_add }
 import ./cleaning { clean_lines }
-import ./fitting { Line }
+import ./fitting { Line, WordLimit }
 import ./widths { Need }
 
 pub type Align = left | right | center | decimal
@@ -76,6 +76,16 @@ pub fn Typesetter.cell(self, text: Str, align: Align, overflow: Overflow) -> Cel
   }
 
   Cell { align, overflow, lines, need }
+}
+
+// Returns the width that a wrapping cell's words ask for, if some may be past the limit.
+pub fn Typesetter.limited_words(self, cell: Cell, limit: WordLimit) -> Size {
+  var words = 0
+  for line in cell.lines {
+    words = max(words, fitting.widest_word(@ruler.characters(line.text), limit))
+  }
+
+  words
 }
 
 // Whether `fitted` has just the parts of each of `lines` in turn.

@@ -51,14 +51,21 @@ pub fn widest_character(characters: [Character]) -> Size {
   widest
 }
 
-// Returns the least width that a line can be wrapped to with its words and its indentation whole.
-pub fn widest_word(characters: [Character]) -> Size {
-  var widest = 0, word = 0, is_indentation = true
-  for each in characters {
-    if not is_indentation and can_break_before(each) { word = 0 }
-    if not each.is_space { is_indentation = false }
-    if is_indentation or not each.is_space { word += each.width }
-    widest = max(widest, word)
+// A cell can get no more than `widest`, and a word that's wider asks for no more than `share`.
+pub data WordLimit { widest: Size, share: Size }
+
+// Returns the least width that a line can be wrapped to with its words and its indentation whole,
+// except as the limit says. A word that fits only without its indentation can still be whole.
+pub fn widest_word(characters: [Character], limit: WordLimit? = none) -> Size {
+  start = characters.find_where(each => not each.is_space) else characters.size
+  var widest = 0, indentation = total_width(characters[..start]), word = 0
+  for at in start..characters.size {
+    if not characters[at].is_space { word += characters[at].width }
+    if characters.get(at + 1) is some(next) and not can_break_before(next) { continue }
+
+    var asked = indentation + word
+    if limit is some(most) and word > most.widest { asked = min(asked, most.share) }
+    (widest, indentation, word) = (max(widest, asked), 0, 0)
   }
 
   widest

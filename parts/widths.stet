@@ -163,6 +163,34 @@ fn least_widths(demands: [Demand], spans: [SpanDemand]) -> List<Size> {
   holding_spans(demands.map(demand => demand.least()), spans)
 }
 
+// How wide any run of columns can get. For each boundary, this has the least that the columns
+// before it can take, and the least that those after it can.
+pub type Reach { total: Int, before: List<Size>, after: List<Size> }
+
+// Returns none if the room has no limit, or the minimums can't fit in it.
+pub fn reach(demands: [Demand], spans: [SpanDemand], room: Room) -> Reach? {
+  available = try room.available
+  before = running_sums(least_widths(demands, spans))
+  if available < room.borders + before[demands.size] { return none }
+
+  // The least widths put every boundary as far left as it can be, so their mirror image puts it as
+  // far right.
+  count = demands.size
+  mirrored =
+    spans.map(span => SpanDemand { ..span, start: count - span.end, end: count - span.start })
+  after = running_sums(least_widths(demands.reversed(), mirrored)).reversed()
+  Reach { total: available - room.borders, before, after }
+}
+
+// Returns the most that the columns from start to end get in any widths that meet the minimums.
+pub fn Reach.widest(self, start: Size, end: Size) -> Int { @total - @before[start] - @after[end] }
+
+fn running_sums(widths: [Size]) -> List<Size> {
+  var sums: List<Size> = [0]
+  for at, width in widths { sums.push(sums[at] + width) }
+  sums
+}
+
 // A span widens only the columns whose preference is left to their content. If it has none of
 // those, it wraps or is truncated.
 fn preferred_widths(demands: [Demand], spans: [SpanDemand]) -> List<Size> {
