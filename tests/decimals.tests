@@ -1,4 +1,4 @@
-import texttable { Column, Span, Table, TooNarrow }
+import texttable { Column, Span, Table, TooNarrow, display_width }
 import ./helpers { Texts, titled }
 
 fn amounts(title: Str = "") -> Table<Texts> {
@@ -134,4 +134,50 @@ test "marks line up beside a junction that's wider than the upright stroke" {
   sheet.columns[1].align = :decimal
   sheet.columns[1].span = two_down
   expect sheet.render([["a", "1.25\n10.5"], ["b"]])[1..3] == ["│  a│   1.25│  ", "├───┤10.5 │  "]
+}
+
+// Expects a line to line up at the `|`, which isn't part of its text.
+fn expect_lined_up_at(marked: Str, mark: Char = '.') {
+  (head, tail) = marked.cut('|')
+  var sheet = amounts()
+  sheet.columns[0].decimal_mark = mark
+  lines = sheet.render(rows_of([head + (tail else panic("there's no |")), "{mark}0"]))
+  expect lines[0].starts_with(head) and lines[1].find_bytes("{mark}") == display_width(head)
+}
+
+test "two whole numbers with a sign between them line up on the first" {
+  expect Table { ..amounts(), border: :single }.render(rows_of(["120±15", "98.5±0.5", "7.25"])) == [
+    "┌───────────┐",
+    "│ 120±15    │",
+    "│  98.5±0.5 │",
+    "│   7.25    │",
+    "└───────────┘",
+  ]
+
+  expect_lined_up_at(
+    each(
+      "10|-20",
+      "100|～200",
+      "1,200|(15%)",
+      "1,200|（15%）",
+      "1,200|[1]",
+      "12|:30",
+      "120| 15",
+      "120| 1500",
+    )
+  )
+}
+
+test "a whole number goes on past the separators that group its digits" {
+  expect_lined_up_at(
+    each(
+      "1,20,000|",
+      "1 200 000|",
+      "1\u{202f}200\u{202f}000|",
+      "1'200|",
+      "1_200|",
+      "１，２００|",
+      "1,200 (5|.5%)",
+    )
+  )
 }
