@@ -181,3 +181,22 @@ test "a whole number goes on past the separators that group its digits" {
     )
   )
 }
+
+test "a number that begins with its mark lines up on it, though another follows after one space" {
+  rows = rows_of([".85 0.03", "1.20 0.05", "10.25"])
+  expect Table { ..amounts(), border: :single }.render(rows) == [
+    "┌────────────┐",
+    "│   .85 0.03 │",
+    "│  1.20 0.05 │",
+    "│ 10.25      │",
+    "└────────────┘",
+  ]
+
+  expect_lined_up_at(each("-|.85 0.03", "|.85,0.03", "|.85 12.50"))
+  expect_lined_up_at("|,5 1,25", ',')
+}
+
+test "a leading mark is passed over just if the whole number after it has a mark of its own" {
+  expect_lined_up_at(each("₹.75|.5", "₹.1,20,000|.50", "₹.1 200|.50", ".85 120|.50"))
+  expect_lined_up_at(each("₹|.1,200", "$|.50", "p = |.05."))
+}
