@@ -113,3 +113,89 @@ test "a line with several amounts lines up on the first that has a mark, or else
   line = Halves { head: before + halves[chosen].head, tail: halves[chosen].tail + after }
   expect_lined_up([reference, line], locale, false)
 }
+
+// What can come before a run of digits. The locale's mark is added to a `mark`, which follows the
+// digits before it, and to a `leading_mark`, which doesn't.
+table Joint    | examples: List<Text> {
+  separator    | [",", ".", "'", "’", "_", "，", "\u{60c}", "\u{66c}"]
+  space        | [" ", "\u{a0}", "\u{2007}", "\u{2009}", "\u{202f}", "\u{3000}"]
+  sign         | ["±", "-", "–", "～", "(", "（", "[", ":", "/", "+", "×", "%", "·", "、", "．", "‘"]
+  other        | ["x", "円", "  ", ", ", " ± ", "__", ")(", "\u{200b}", "\u{200e}"]
+  mark         | [""]
+  leading_mark | [" ", "-", "±", " $", "("]
+}
+
+type DigitCount = Int where 1 <= it <= 4
+
+data Run { joint: Joint, example: u8, digits: DigitCount }
+
+// The digits that go together, with the separators between them, and the joint before them.
+data Group { joint: Joint, before: Text, digits: Text }
+
+fn groups_of(runs: [Run], digit: Str, locale: Locale) -> List<Group> {
+  var groups = List<Group>()
+  for Run { joint, example, digits } in runs {
+    mark = "{locale.mark}"
+    examples = joint.examples.filter(text => text != mark)
+    before = examples[example % examples.size]
+      + if joint is :mark | :leading_mark { mark } else { "" }
+    goes_on = (joint is :separator and digits >= 2) or (joint is :space and digits == 3)
+    if goes_on and edit groups.last() is some(group) {
+      group.digits.add(before + digit.repeat(digits))
+    } else {
+      groups.push(Group { joint, before, digits: digit.repeat(digits) })
+    }
+  }
+
+  groups
+}
+
+fn text_of(groups: [Group]) -> Text { groups.map(group => group.before + group.digits).join("") }
+
+// Cuts a line before the first mark that's a number's own, or else after the first number.
+fn halves_of(groups: [Group], locale: Locale) -> Halves {
+  for at, group in groups {
+    has_mark_after = groups.get(at + 1)?.joint == Joint.mark
+    if (group.joint is :mark and at > 0)
+        or (group.joint is :mark | :leading_mark and not has_mark_after) {
+      return Halves {
+        head: text_of(groups[..at]) + group.before.trim_suffix("{locale.mark}"),
+        tail: "{locale.mark}{group.digits}{text_of(groups[at + 1..])}",
+      }
+    }
+  }
+
+  Halves { head: text_of(groups[..1]), tail: text_of(groups[1..]) }
+}
+
+test "whatever stands between numbers, a line lines up on the first with a mark, or the first" (
+  runs: [Run; 5],
+  locale: Locale,
+) {
+  digit = each("7", "７", "٣")
+  for count in 1..=runs.size {
+    line = halves_of(groups_of(runs[..count], digit, locale), locale)
+    expect_lined_up([reference, line], locale, false)
+  }
+}
+
+test "each joint parts two runs of digits or doesn't, with or without a mark before and after" {
+  for locale in Locale.all {
+    for joint in Joint.all {
+      for example in 0..joint.examples.size {
+        for digits in 1..=4 {
+          for first in [Joint.space, :leading_mark] {
+            runs = [
+              Run { joint: first, example: 0, digits: 2 },
+              Run { joint, example: u8(example), digits },
+              Run { joint: :mark, example: 0, digits: 2 },
+            ]
+
+            lines = [2, 3].map(count => halves_of(groups_of(runs[..count], "7", locale), locale))
+            expect_lined_up([reference] + lines, locale, false)
+          }
+        }
+      }
+    }
+  }
+}

@@ -82,13 +82,12 @@ pub fn number_in(cell: Cell, line: Str, measure: Measure) -> Number? {
   parts = characters(line)
   var end = try parts.find_where(part => has_digit(part))
 
-  // A whole number goes on past a lone separator. Every dot in a sample is an amount's mark.
+  // Every dot or comma in a sample is in an amount, which has a mark. So a number with no mark goes
+  // on only past one space that has three digits after it.
   while end < parts.size {
-    is_letter = parts[end].chars.first() is some(first) and unicode.is_letter(first)
-    if not has_digit(parts[end]) and (is_letter or not has_digit(parts.get(end + 1) else "")) {
-      break
-    }
-
+    digits = parts[end + 1..].find_where(part => not has_digit(part)) else parts.size - end - 1
+    is_any_space = parts[end].chars.first() is some(' ' | '\u{a0}' | '\u{3000}')
+    if not has_digit(parts[end]) and not (is_any_space and digits == 3) { break }
     end += 1
   }
 
