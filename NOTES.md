@@ -2,6 +2,7 @@
 
 ## Open questions about the spec
 - **What should become of a label that's wider than its table?** The ticket doesn't say. Letting it stick out would break rule 1, and widening the columns rule 9. Taken as truncated, like a cell, so `Page 10 of 12` under a table 12 wide is `Page 10 of…`, which loses the number of pages. If even the ellipsis doesn't fit, rule 3 leaves only a refusal, `NoRoomForLabel`. To refuse every label that would be cut, use `need.full` for `need.least` in parts/labels.stet.
+- **Is a last dot, with no digit after it, a mark of their own for the digits after a leading mark?** The rule for a whole part doesn't say. Taken as no, so `p = .05.` lines up on its first dot, and so does `₹.75.`.
 
 ## Rules that must always hold
 1. Every line of my table is equally wide, under the measure that I chose.
@@ -18,12 +19,13 @@
 12. If I set a label, every page has exactly one, made from its own number and the true number of pages.
 13. If I set no label, no page has a line for one or leaves room for one. Unpaged tables ignore the setting.
 14. If no column has a `preferred_width`, and some choice of widths that meets the minimums and `max_width` has room for every word of every wrapping cell, with its indentation, then wrapping cuts no word.
+15. A line with several numbers, as README.md's rule for a whole part separates them, lines up on the first that has a mark, or else on the first.
 
 ## Other rules
 - The measure is asked about one character as a person sees it (a grapheme), and must give a space 1, since lines are padded with spaces.
 - A column's minimum rises to what its cells need.
 - A decimal-aligned number is never cut, since part of an amount reads as another amount. The table is refused instead.
-- A line with several numbers lines up on the first that has a mark, or else on the first. A mark that follows a digit is that number's, even with no digit after it, as in `Q1: 12.`.
+- A mark that follows a digit is that number's, even with no digit after it, as in `Q1: 12.`.
 - Whitespace at the end of a cell's line is dropped, except for no-break spaces, and a line break at the very end of a cell adds no line.
 - Lines break at whitespace other than no-break spaces, after a zero-width space, and before a Chinese or Japanese letter or a wide opening bracket. They don't break before those two if a no-break space, an opening bracket or an opening quotation mark comes just before. A word that's wider than its cell is cut between characters, with no hyphen.
 - A line may also break where both of these hold:
@@ -39,7 +41,8 @@
 - The direction marks U+200E, U+200F and U+061C are left as they are, since Arabic and Hebrew amounts are written with them.
 - Titles and groups wrap and are never truncated. A group is centered, and a decimal column's title is aligned right.
 - Text starts at the top of its cell. Centering puts an odd space on the right.
-- A dot that has digits only after it isn't a decimal mark if it ends an abbreviation, as in `Rs.5` and `S/.5`, or if those digits have a mark of their own, as in `₹.75.00`.
+- A dot that has digits only after it isn't a decimal mark if it ends an abbreviation, as in `Rs.5` and `S/.5`, or if the whole part that those digits begin has a mark of its own, as in `₹.75.00`.
+- The spaces that can group a number's digits are Unicode's whitespace, so a zero-width space ends a number.
 - A spanning cell takes its overflow and decimal mark from its first column. Its numbers line up with those that span the same columns.
 - If all of a span's columns have a `preferred_width`, or there's too little room for whole words, what it lacks of its minimum goes to its last column.
 - What a span's words lack is shared by weight. If that leaves no room for some word, and other widths have room for all, the round that keeps words whole gives the narrowest of those, with each boundary as far left as it can be. No word takes a column past its `preferred_width`.

@@ -157,7 +157,11 @@ A word that can be whole comes before its neighbors' preferences, even if that l
 
 **Decimals.** In a `:decimal` cell, a line with a digit lines up on its mark, or on the end of its first number if it has no mark, so `(1,200)`, `5%` and `3.25` all agree. Such a line is never wrapped or truncated, so give a note that has digits in it another `align` through its `Span`. Other lines are aligned right.
 
-A line with several numbers lines up on the first that has a mark, or else on the first. So `1,200 (5.5%)` lines up on `5.5`, and the percentage belongs in a column of its own.
+A line with several numbers lines up on the first that has a mark, or else on the first. So `1,200 (5.5%)` lines up on `5.5`, and the percentage belongs in a column of its own. A number's whole part is a run of digits, and goes on past only these:
+- One of `, . ' ’ _ ，`, U+060C or U+066C that isn't the decimal mark, if at least two digits follow it.
+- One space of any kind, no-break ones included, if exactly three digits follow it.
+
+So `1,20,000` and `1 200` are each one number, while `120±15`, `12:30` and `120 15` are each two. A mark that has no digit before it is a number's own, as in `.85 0.03`, unless it ends an abbreviation, as in `Rs.5`, or the whole part after it has a mark and a fraction, as in `₹.1,200.50`. Text can't always say where a number ends, so the rule has its limits: `.85 120.50` lines up on its second dot, and `₹.1,200` is read as a fraction, as `$.50` is.
 
 **Measures.** The built-in one makes Chinese, Japanese, Korean and emoji 2 wide, and combining marks 0. A line is as wide as the sum of its characters. Your own measure also applies to the borders and the ellipsis, which some terminals draw wide:
 
@@ -210,4 +214,4 @@ Where the proofs stop:
 - When `BadSpan`, `BadMeasure` and `NoRoomForLabel` are reported is only tested.
 - They don't rule out a panic. That a line's characters make up all of it, that cells are placed from the top down, that a label is one line, and that each line fits its cell as it's drawn, are checked on every call.
 
-The tests generate tables of awkward text, with spans, groups and rules, in all seven border styles and under four measures. They read the output back, and compare it with a separate model of the least width, the preferences and each cell's text. They compare where lines break, in Chinese, Japanese and other text, with another model, and each page's rows, text, junctions and label with a third. Tables of known words are compared, at many widths, with a model of the room that their words need. The tests also generate amounts in five locales, bad spans, and widths and weights of any size. A script builds the two examples above in a project of its own.
+The tests generate tables of awkward text, with spans, groups and rules, in all seven border styles and under four measures. They read the output back, and compare it with a separate model of the least width, the preferences and each cell's text. They compare where lines break, in Chinese, Japanese and other text, with another model, and each page's rows, text, junctions and label with a third. Tables of known words are compared, at many widths, with a model of the room that their words need. The tests also generate amounts in five locales, numbers with all kinds of signs between them, bad spans, and widths and weights of any size. A script builds the two examples above in a project of its own.

@@ -7,7 +7,7 @@ import ./characters { Ruler, first_char, total_width }
 pub fn tail_width(line: Str, mark: Char, ruler: Ruler) -> Size? {
   characters = ruler.characters(line)
   bases = characters.map(each => base_of(line[each.start..each.end]))
-  start = find_mark(bases, mark) else end_of_number(bases) else return none
+  start = find_mark(bases, mark) else end_of_whole(bases, mark) else return none
   total_width(characters[start..])
 }
 
@@ -38,23 +38,34 @@ fn is_abbreviation(before: [Char]) -> Bool {
 }
 
 // Whether the number that this text begins with has a mark, as the one in "₹.1,200.50" does. The
-// second number of ".85-1.00" doesn't count.
+// second number of ".85 1.00" doesn't count, and nor does the full stop of "p = .05.".
 fn has_own_mark(chars: [Char], mark: Char) -> Bool {
-  number = chars[..end_of_number(chars) else panic("the text begins with a digit")]
-  number.first_where(c => c == mark or not (unicode.is_digit(c) or groups_digits(c))) == mark
+  end = end_of_whole(chars, mark) else panic("the text begins with a digit")
+  chars.get(end) == mark and is_digit_at(chars, end + 1)
 }
 
-fn groups_digits(c: Char) -> Bool { c is ',' | '.' | '\'' | '’' | '\u{66c}' or c.is_space() }
-
-// Returns where the first number ends. It goes on past a lone separator, as in "1,200" or "1 200".
-fn end_of_number(chars: [Char]) -> Size? {
+// Returns where the first number's whole part ends.
+fn end_of_whole(chars: [Char], mark: Char) -> Size? {
   start = try chars.find_where(unicode.is_digit)
-  for at in start..chars.size {
-    is_separator = not unicode.is_letter(chars[at]) and is_digit_at(chars, at + 1)
-    if not is_digit_at(chars, at) and not is_separator { return at }
+  var end = start + count_digits(chars[start..])
+  while chars.get(end) is some(c) and c != mark {
+    digits = count_digits(chars[end + 1..])
+    if not groups_digits(c, digits) { break }
+    end += 1 + digits
   }
 
-  chars.size
+  end
+}
+
+// Whether a number goes on past a character that so many digits follow, as in "1,20,000" or "1
+// 200".
+fn groups_digits(c: Char, digits: Size) -> Bool {
+  if c.is_space() { return digits == 3 }
+  c is ',' | '.' | '\'' | '’' | '_' | '，' | '\u{60c}' | '\u{66c}' and digits >= 2
+}
+
+fn count_digits(chars: [Char]) -> Size {
+  chars.find_where(c => not unicode.is_digit(c)) else chars.size
 }
 
 fn is_digit_at(chars: [Char], at: Int) -> Bool { chars.get(at) is some(c) and unicode.is_digit(c) }

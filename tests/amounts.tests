@@ -136,7 +136,7 @@ fn groups_of(runs: [Run], digit: Str, locale: Locale) -> List<Group> {
   var groups = List<Group>()
   for Run { joint, example, digits } in runs {
     mark = "{locale.mark}"
-    examples = joint.examples.filter(text => text != mark)
+    examples = joint.examples.filter(text => not text.contains(mark))
     before = examples[example % examples.size]
       + if joint is :mark | :leading_mark { mark } else { "" }
     goes_on = (joint is :separator and digits >= 2) or (joint is :space and digits == 3)
