@@ -355,3 +355,35 @@ test "a measure that fails only on a label is reported after a height that's too
   expect sheet.render_pages(entries(), 5) fails TooShort { needed: 6, available: 5 }
   expect sheet.render_pages(entries(), 6) fails BadMeasure { character: "ペ", width: -1 }
 }
+
+fn amounts(take label: fn(Int, Int) -> Text) -> Table<Entry> {
+  var sheet = Table { ..sheet_of(["Amount"]), page_label: label }
+  sheet.columns[0].align = :decimal
+  sheet
+}
+
+fn payments(count: Size) -> List<Entry> { List.filled(count, Entry { texts: ["1,200.50"] }) }
+
+test "pages are refused if any label is wider than the table, and the widest is reported" {
+  var sheet = amounts(page_of)
+  nine = labels_of(sheet.render_pages(payments(9), 6))
+  expect nine.size == 9 and nine[8] == " Page 9 of 9"
+  expect sheet.render_pages(payments(10), 6) fails NoRoomForLabel { needed: 13, available: 12 }
+  expect sheet.render_pages(payments(120), 6) fails NoRoomForLabel { needed: 15, available: 12 }
+
+  sheet.columns[0].min_width = 11
+  labels = labels_of(sheet.render_pages(payments(120), 6))
+  expect labels.size == 120 and labels[0] == "  Page 1 of 120" and labels[119] == "Page 120 of 120"
+}
+
+fn fixed_label(_number: Int, _count: Int, text: Text) -> Text { text }
+
+fn labeled(text: Text) -> List<Text> {
+  labels_of(amounts(fixed_label(_, _, text)).render_pages(payments(1), 6))
+}
+
+test "a label has to fit once it's cleaned" {
+  expect labeled(" Page 1 of 1  ") == [" Page 1 of 1"]
+  expect labeled("  Page 1 of 1") fails NoRoomForLabel { needed: 13, available: 12 }
+  expect labeled("Page 1 of 1\u{a0}") == ["Page 1 of 1\u{a0}"]
+}
