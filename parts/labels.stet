@@ -15,13 +15,11 @@ NoRoomForLabel is Shown {
 // Labels the pages of a table of this width. `label` is the user's function.
 pub data Labeler { label: fn(Int, Int) -> Text, width: Size, typesetter: Typesetter }
 
-// Whether a line is spaces and then a cell's text, which is whole if it fits and else truncated.
+// Whether a line is spaces and then the whole of a cell's text.
 spec fn Labeler.shows(self, line: Text, cell: Cell) -> Bool {
-  any part: Line {
-    @typesetter.is_fitted(cell.lines, [part], :truncate, @width)
-      and part.width <= @width
-      and line.bytes == repeated_byte(' ', @width - part.width) + part.text.bytes
-  }
+  cell.lines is [whole]
+    and whole.width <= @width
+    and line.bytes == repeated_byte(' ', @width - whole.width) + whole.text.bytes
 }
 
 // This is for claims, to which its result is also none if the user's function doesn't return.

@@ -63,13 +63,7 @@ pub fn whole_label(pieces: [Piece]) -> Text {
 }
 
 pub fn label_line(whole: Str, width: Int, sample: Sample) -> Text {
-  shown: Text = if sample.measure.width(whole) <= width {
-    whole
-  } else {
-    truncated(whole, width, sample)
-  }
-
-  " ".repeat(width - sample.measure.width(shown)) + shown
+  " ".repeat(width - sample.measure.width(whole)) + whole
 }
 
 // The widths of a line with a number in it, before its decimal mark and from there on.

@@ -193,10 +193,9 @@ fn expect_labels(whole: Unpaged, extra: Int, label: List<Piece>) {
   bare = whole.render_pages(height - 1)
   texts = List.filled_by(bare.size, at => model.whole_label(tallied(at + 1, bare.size, label)))
   widest = texts.map(text => sample.measure.width(text)).max() else panic("there are no pages")
-  least = min(widest, sample.measure.width(sample.ellipsis.mark))
-  if width < least {
+  if width < widest {
     expect whole.render_pages(height, label) fails NoRoomForLabel {
-      needed: least,
+      needed: widest,
       available: width,
     }
 
@@ -224,7 +223,7 @@ test "labeled pages are those of one line less, each with the model's label belo
 }
 
 // Few samples are this narrow by chance.
-test "the model's labels and refusals hold for tables that are about as wide as their ellipsis" (
+test "the model's labels and refusals hold for tables that are about as wide as their labels" (
   sample: Sample,
   keeps: [Keep; 5],
   label: List<Piece>,
