@@ -1,7 +1,6 @@
 # Notes
 
 ## Open questions about the spec
-- **What should become of a label that's wider than its table?** The ticket doesn't say. Letting it stick out would break rule 1, and widening the columns rule 9. Taken as truncated, like a cell, so `Page 10 of 12` under a table 12 wide is `Page 10 of…`, which loses the number of pages. If even the ellipsis doesn't fit, rule 3 leaves only a refusal, `NoRoomForLabel`. To refuse every label that would be cut, use `need.full` for `need.least` in parts/labels.stet.
 - **Is a last dot, with no digit after it, a mark of their own for the digits after a leading mark?** The rule for a whole part doesn't say. Taken as no, so `p = .05.` lines up on its first dot, and so does `₹.75.`.
 
 ## Rules that must always hold
@@ -20,6 +19,7 @@
 13. If I set no label, no page has a line for one or leaves room for one. Unpaged tables ignore the setting.
 14. If no column has a `preferred_width`, and some choice of widths that meets the minimums and `max_width` has room for every word of every wrapping cell, with its indentation, then wrapping cuts no word.
 15. A line with several numbers, as README.md's rule for a whole part separates them, lines up on the first that has a mark, or else on the first.
+16. Every page shows the whole of its cleaned label, or the pages are refused.
 
 ## Other rules
 - The measure is asked about one character as a person sees it (a grapheme), and must give a space 1, since lines are padded with spaces.
@@ -70,5 +70,5 @@
 - A label is its page's last line, straight below the frame, or the last row if there's no frame. It's aligned right and ends at the table's right edge, with no border or padding. An empty one is a line of spaces.
 - Its line counts toward the height, so pages end where they would with no label and a height of one less.
 - Each line break in a label, with CR LF as one, becomes one space. Then it's treated as a cell's line is.
-- A label never changes a column's width. One that's wider than the table is truncated with the table's ellipsis, and if that's wider than the table too, the pages are refused.
-- Labels are made once the pages are counted, so that refusal, and a `BadMeasure` for a character of a label, come after a height's.
+- A label never changes a column's width. If any is wider than the table once it's cleaned, the pages are refused, with the widest label's width.
+- Labels are made once the pages are counted, so a `BadMeasure` for a character of any label comes after a height's refusal, and a label's refusal comes last.

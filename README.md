@@ -110,7 +110,7 @@ A page takes as many rows as it can without parting any that are kept together o
 
 A header with no rows gives one page, whose `rows` is none, and a table with no lines gives no pages.
 
-A label is the last of its page's `lines`, even if it's empty, and counts toward the height. It ends at the table's right edge. Each line break in it becomes a space, and then it's cleaned as a cell's text is. It never widens the table, so one that's too wide is truncated, as in `Page 10 of…`. To make room under a narrow table, give a column a `min_width`.
+A label is the last of its page's `lines`, even if it's empty, and counts toward the height. It ends at the table's right edge. Each line break in it becomes a space, and then it's cleaned as a cell's text is. It's never truncated and never widens the table, so if any label is too wide, the pages are refused. To make room under a narrow table, give a column a `min_width`.
 
 ## Settings
 | Column | Default | Meaning |
@@ -144,7 +144,7 @@ A label is the last of its page's `lines`, even if it's empty, and counts toward
 - `BadSpan { row, column, problem }` if a span is empty, leaves the table or overlaps another. The indexes start at 0.
 - `BadMeasure { character, width }` if your measure gives a negative width, one of 2^32 or more, or anything but 1 for a space.
 
-`render_pages` has the same failures, and after them `TooShort { needed, available }`, if the height can't hold the frame, the header with its rule, one line of a row and any label. A height of `needed` is the least that isn't too short. Labels are made last, and can fail with a `BadMeasure` of their own, or with `NoRoomForLabel { needed, available }` if the table is narrower than both a label and the ellipsis. There `available` is the table's own width.
+`render_pages` has the same failures, and after them `TooShort { needed, available }`, if the height can't hold the frame, the header with its rule, one line of a row and any label. A height of `needed` is the least that isn't too short. Labels are made last, and can fail with a `BadMeasure` of their own, or after that with `NoRoomForLabel { needed, available }` if any is wider than the table. There `needed` is the widest label's width, and `available` is the table's own.
 
 ## How it behaves
 **Widths.** A column's minimum is its `min_width`, or more if its cells need it for their widest character, their ellipsis or their numbers. Each column starts there, and the remaining width is handed out by weight, in rounds: first so that words needn't be cut, then up to the preferences, and then to fill the table if you asked.
@@ -200,7 +200,7 @@ Pages:
 - A height is refused just when it can't hold the frame, the header, one line of a row if there are rows, and any label. The height that's reported is the least that can.
 - Each line of the rows is given to exactly one page, in order, except for a rule with no text on it that would start a page. Finding which rules have no text is only tested.
 - Each place where a page could end has a rank, and a page ends at the last of the best-ranked places within its height. The ranks are meant to split a row, or a run of rows, only if it wouldn't fit on a page of its own. That each place gets the right rank is only tested.
-- **With a `page_label`, each page ends with exactly one more line, made from what your function returns for that page's number and the true number of pages.** The label is aligned right, and is whole if it fits and otherwise truncated. With no label, no line is added or left free.
+- **With a `page_label`, each page ends with exactly one more line, made from what your function returns for that page's number and the true number of pages.** The label is whole, and aligned right. `NoRoomForLabel` is reported only if a label is wider than the table, and gives the widest one's width. With no label, no line is added or left free.
 
 Where the proofs stop:
 - They start from a cell's or a label's text after its line breaks, tabs and controls have been cleaned. That cleaning keeps the rest of your text, such as a page's number, is only tested.
@@ -211,7 +211,7 @@ Where the proofs stop:
 - They don't say that a cell's lines are all drawn, in order and aligned, or which junction is drawn. Those are only tested, as are that a wrapped line takes as many words as fit, the width that's given to keep words whole beside a `preferred_width` or with no `max_width`, weights, and rules above rows.
 - That a page shows the header and its rows' text just as the unpaged table does, and its row indexes, are only tested.
 - Finding a cell's numbers, lining up their marks and working out the room that they need are only tested.
-- When `BadSpan`, `BadMeasure` and `NoRoomForLabel` are reported is only tested.
+- When `BadSpan` and `BadMeasure` are reported is only tested, and so is which failure comes first.
 - They don't rule out a panic. That a line's characters make up all of it, that cells are placed from the top down, that a label is one line, and that each line fits its cell as it's drawn, are checked on every call.
 
 The tests generate tables of awkward text, with spans, groups and rules, in all seven border styles and under four measures. They read the output back, and compare it with a separate model of the least width, the preferences and each cell's text. They compare where lines break, in Chinese, Japanese and other text, with another model, and each page's rows, text, junctions and label with a third. Tables of known words are compared, at many widths, with a model of the room that their words need. The tests also generate amounts in five locales, numbers with all kinds of signs between them, bad spans, and widths and weights of any size. A script builds the two examples above in a project of its own.

@@ -45,7 +45,7 @@ pub type TooNarrow = widths.TooNarrow
 // A height of `needed` is the least that can.
 pub type TooShort = pages.TooShort
 
-// The table came out `available` wide, and its pages' labels take `needed` even when truncated.
+// The table came out `available` wide, and the widest of its pages' labels takes `needed`.
 pub type NoRoomForLabel = labels.NoRoomForLabel
 
 // A page's `lines`, and the `rows` that it shows, which are none if the table has only a header.
@@ -123,7 +123,7 @@ pub data Table<Row> {
   keep_with: (fn(Row) -> Keep)? = none,
 
   // Given a page's number, from 1, and the number of pages, returns the text that `render_pages`
-  // puts under that page. It's aligned right, and truncated if it's wider than the table.
+  // puts under that page. It's aligned right, and one that's wider than the table is refused.
   page_label: (fn(Int, Int) -> Text)? = none,
 
   // Returns the width of one character, together with its accents (a grapheme). A line is as wide
@@ -208,11 +208,11 @@ pub fn Table.render_pages(self, rows: [Row], height: Int) -> List<Page>
   claim before pages.draw(grid, _, _, pen, _, _, _, _) { grid.is_measured(pen.ruler) }
   claim before pages.draw(widths: drawn) { @meets_minimums(drawn) }
 
-  // Each page ends with the label for its own number and the true number of pages.
+  // Each page ends with the whole label for its own number and the true number of pages.
   claim if succeeds and not result.is_empty() and @page_label is some(label) {
     any labeler: Labeler {
       identical(labeler.label, label)
-        and identical(labeler.typesetter.ruler.measure, @measure)
+        and identical(labeler.ruler.measure, @measure)
         and pages.are_labeled(result, labeler)
     }
   }
@@ -235,41 +235,35 @@ pub fn Table.render_pages(self, rows: [Row], height: Int) -> List<Page>
 
   claim if fails TooShort { needed, available } { available == height and available < needed }
 
-  Layout { grid, column_widths, rules, pen, typesetter } = @lay_out(rows) else return []
+  Layout { grid, column_widths, rules, pen, ruler } = @lay_out(rows) else return []
   keeps = rows.map(row => if @keep_with is some(keep_of) { keep_of(row) } else { Keep.neither })
   label_height = if @page_label is none { 0 } else { 1 }
   var drawn =
     pages.draw(grid, column_widths, rules, pen, @header_rows(), keeps, height, label_height)
   if @page_label is some(label) {
     width = column_widths.sum() + pen.borders_width(column_widths.size)
-    prove every page in drawn { pages.has_width(page, width, typesetter.ruler) } by {
-      pages.widths_agree(pen.ruler, typesetter.ruler, page, width)
+    prove every page in drawn { pages.has_width(page, width, ruler) } by {
+      pages.widths_agree(pen.ruler, ruler, page, width)
     }
 
-    pages.add_labels(edit drawn, Labeler { label, width, typesetter })
+    pages.add_labels(edit drawn, Labeler { label, width, ruler })
   }
 
   drawn
 }
 
 // All that's settled about a table before any of it is drawn.
-data Layout {
-  grid: Grid,
-  column_widths: List<Size>,
-  rules: List<Bool>,
-  pen: Pen,
-  typesetter: Typesetter,
-}
+data Layout { grid: Grid, column_widths: List<Size>, rules: List<Bool>, pen: Pen, ruler: Ruler }
 
 // Places the cells and fits them to their columns. Returns none for a table with no cells.
 fn Table.lay_out(self, rows: [Row]) -> Layout? {
   spec least_rows = rows.size + if @has_headings() { 1 } else { 0 }
 
   claim if succeeds { (result is none) == (@columns.is_empty() or least_rows == 0) }
-  claim if succeeds and result is some(Layout { grid, column_widths, pen, typesetter, .. }) {
+  claim if succeeds and result is some(Layout { grid, column_widths, pen, ruler, .. }) {
     grid.row_count >= least_rows
       and identical(pen.ruler.measure, @measure)
-      and identical(typesetter.ruler.measure, @measure)
+      and identical(ruler.measure, @measure)
       and grid.is_measured(pen.ruler)
       and @meets_minimums(column_widths)
       and @allows(pen.table_width(column_widths))
@@ -290,7 +284,7 @@ fn Table.lay_out(self, rows: [Row]) -> Layout? {
   @limit_words(edit grid, pen, typesetter)
   column_widths = @negotiate_widths(grid, pen)
   grid.fit(column_widths, pen.gap(), typesetter)
-  Layout { grid, column_widths, rules: @rules(header_rows, rows), pen, typesetter }
+  Layout { grid, column_widths, rules: @rules(header_rows, rows), pen, ruler: typesetter.ruler }
 }
 
 fn Table.header_rows(self) -> Size {

@@ -103,7 +103,7 @@ pub spec fn have_one_more_line(pages: [Page], before: [Page]) -> Bool {
 
 // Whether each page is as wide as the labeler takes it to be, and ends with its own label.
 pub spec fn are_labeled(pages: [Page], labeler: Labeler) -> Bool {
-  (every page in pages { has_width(page, labeler.width, labeler.typesetter.ruler) })
+  (every page in pages { has_width(page, labeler.width, labeler.ruler) })
     and every at, page in pages {
       page.lines.last() is some(line) and labeler.is_label(line, at + 1, pages.size)
     }
@@ -111,8 +111,7 @@ pub spec fn are_labeled(pages: [Page], labeler: Labeler) -> Bool {
 
 pub fn add_labels(edit pages: List<Page>, labeler: Labeler) {
   claim if succeeds { have_one_more_line(pages, old pages) }
-  claim if succeeds
-      and every page in old pages { has_width(page, labeler.width, labeler.typesetter.ruler) } {
+  claim if succeeds and every page in old pages { has_width(page, labeler.width, labeler.ruler) } {
     are_labeled(pages, labeler)
   }
 

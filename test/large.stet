@@ -74,11 +74,9 @@ fn main() {
   time("one tall span", tall, size / 10)
 
   for text in ["word ", "x", "e\u{301}", "🇳", "日", "日）1", " \u{301}", "1.", "\n"] {
-    time(
-      "one long cell",
-      Table<Int> { columns: [Column { text: repeated(_, text, size) }], max_width: 40 },
-      1,
-    )
+    // The minimum leaves room for a label under a cell of empty lines.
+    column = Column<Int> { text: repeated(_, text, size), min_width: 20 }
+    time("one long cell", Table { columns: [column], max_width: 40 }, 1)
   }
 
   count = size / 10

@@ -322,19 +322,18 @@ test "a label has one line, even if it has a line break or is empty" {
   expect labels_of(pages) == [" ".repeat(12) + "see over", " ".repeat(20)]
 }
 
-test "a label that's wider than its table is truncated" {
-  pages = Table { ..numbered(), border: :plain, padding: 0 }.render_pages(year_of_rent(), 4)
-  expect pages[8].lines[2..] == ["Rent 1,200.5", "Page 9 of 12"]
-  expect pages[9].lines[2..] == ["Rent 1,200.5", " Page 10 of…"]
+test "a label that's wider than its table is refused, though earlier ones fit" {
+  sheet = Table { ..numbered(), border: :plain, padding: 0 }
+  expect sheet.render_pages(year_of_rent(), 4) fails NoRoomForLabel { needed: 13, available: 12 }
 }
 
-test "a table that's narrower than both its label and its ellipsis is refused" {
+test "a label is refused after a height, and the width that it needs works" {
   var sheet = Table { ..sheet_of(["T"]), border: :plain, ellipsis: :dots, page_label: page_of }
   rows = [Entry { texts: ["a"] }]
   expect sheet.render_pages(rows, 3) fails TooShort { needed: 4, available: 3 }
-  expect sheet.render_pages(rows, 4) fails NoRoomForLabel { needed: 3, available: 1 }
-  sheet.columns[0].min_width = 3
-  expect labels_of(sheet.render_pages(rows, 4)) == ["..."]
+  expect sheet.render_pages(rows, 4) fails NoRoomForLabel { needed: 11, available: 1 }
+  sheet.columns[0].min_width = 11
+  expect labels_of(sheet.render_pages(rows, 4)) == ["Page 1 of 1"]
   expect NoRoomForLabel { needed: 3, available: 1 }.text()
     == "a page's label needs a width of 3, and the table has only 1"
 }
@@ -386,4 +385,19 @@ test "a label has to fit once it's cleaned" {
   expect labeled(" Page 1 of 1  ") == [" Page 1 of 1"]
   expect labeled("  Page 1 of 1") fails NoRoomForLabel { needed: 13, available: 12 }
   expect labeled("Page 1 of 1\u{a0}") == ["Page 1 of 1\u{a0}"]
+}
+
+fn wide_then_japanese(number: Int, _count: Int) -> Text {
+  if number == 1 { "a".repeat(99) } else { "ペ" }
+}
+
+test "a measure that fails on a later label is reported before an earlier one that's too wide" {
+  sheet = Table {
+    ..amounts(wide_then_japanese),
+    border: :ascii,
+    ellipsis: :dots,
+    measure: only_ascii,
+  }
+
+  expect sheet.render_pages(payments(2), 6) fails BadMeasure { character: "ペ", width: -1 }
 }
