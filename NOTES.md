@@ -45,7 +45,7 @@
 - The spaces that can group a number's digits are Unicode's whitespace, so a zero-width space ends a number.
 - A spanning cell takes its overflow and decimal mark from its first column. Its numbers line up with those that span the same columns.
 - If all of a span's columns have a `preferred_width`, or there's too little room for whole words, what it lacks of its minimum goes to its last column.
-- What a span's words lack is shared by weight. If that leaves no room for some word, and other widths have room for all, the round that keeps words whole gives the narrowest of those, with each boundary as far left as it can be. No word takes a column past its `preferred_width`.
+- What a span's words lack is shared by weight. If that leaves no room for some word with its indentation, and other widths have room for all, the round that keeps words whole gives the narrowest of those, with each boundary as far left as it can be. No word takes a column past its `preferred_width`.
 - Where columns have an equal right to a unit of width, the leftmost gets it.
 - Where a wide horizontal stroke can't fill a rule exactly, hyphens make up the rest, or spaces if the measure doesn't make a hyphen 1 wide.
 - A measure has to give usable widths for the style's glyphs and the ellipsis, even those that a table doesn't draw.
