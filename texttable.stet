@@ -284,7 +284,20 @@ fn Table.lay_out(self, rows: [Row]) -> Layout? {
   @limit_words(edit grid, pen, typesetter)
   column_widths = @negotiate_widths(grid, pen)
   grid.fit(column_widths, pen.gap(), typesetter)
+  proof stays_measured(grid, typesetter.ruler, pen.ruler)
   Layout { grid, column_widths, rules: @rules(header_rows, rows), pen, ruler: typesetter.ruler }
+}
+
+// Without this, the prover needs a long search to see that the pen's ruler is the typesetter's.
+proof fn stays_measured(grid: Grid, ruler: Ruler, other: Ruler) {
+  require identical(ruler.measure, other.measure), grid.is_measured(ruler)
+  claim grid.is_measured(other)
+
+  prove every placed in grid.cells { placed.cell.is_measured(other) } by {
+    prove every line in placed.cell.lines { line.is_measured(other) } by {
+      characters.rulers_agree(ruler, other, line.text.bytes, line.width)
+    }
+  }
 }
 
 fn Table.header_rows(self) -> Size {
