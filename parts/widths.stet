@@ -340,7 +340,7 @@ fn holding_spans(floors: [Size], spans: [SpanDemand]) -> List<Size> {
   }
 
   by_end = spans.group_by(span => span.end)
-  var widths = List<Size>(), sums: List<Size> = [0]
+  var widths = List<Size>(), sums: List<i128> = [0]
   for at, floor in floors {
     invariant are_sums(sums, widths)
     invariant widths.size == at and every done, width in widths { width >= floors[done] }
@@ -380,12 +380,12 @@ spec fn never_ahead(widths: [Size], other: [Size]) -> Bool {
 }
 
 // Whether `sums` has the width before each boundary between columns.
-spec fn are_sums(sums: [Size], widths: [Size]) -> Bool {
+spec fn are_sums(sums: [i128], widths: [Size]) -> Bool {
   sums.size == widths.size + 1 and every end, sum in sums { sum == widths[..end].sum() }
 }
 
 // Returns how wide the next column has to be, for these spans that end with it.
-fn lack_after(sums: [Size], spans: [SpanDemand]) -> Size {
+fn lack_after(sums: [i128], spans: [SpanDemand]) -> Size {
   spec last = sums.size - 1
 
   claim every span in spans { sums[last] - sums[span.start] + result >= span.need.least }
@@ -393,10 +393,10 @@ fn lack_after(sums: [Size], spans: [SpanDemand]) -> Size {
     or any span in spans { sums[last] - sums[span.start] + result == span.need.least }
 
   so_far = sums[sums.size - 1]
-  var lack = 0
+  var lack: i128 = 0
   for span in spans {
     lack = max(lack, span.need.least - (so_far - sums[span.start]))
   }
 
-  lack
+  Int(lack)
 }

@@ -150,3 +150,7 @@ test "what a span lacks is shared fairly by the weights of its own columns" (
     wants_more: true,
   }))
 }
+
+test "preferences can add up to more than any one width" {
+  expect widths_in(10, [prose(1, Size.largest()), prose(1, Size.largest())]) == [5, 5]
+}
