@@ -1,25 +1,18 @@
 # Notes
 
-## Open questions about the spec
-- **Is a last dot, with no digit after it, a mark of their own for the digits after a leading mark?** The rule for a whole part doesn't say. Taken as no, so `p = .05.` lines up on its first dot, and so does `₹.75.`.
-
 ## Rules that must always hold
+Rules 1 to 8 hold of an unpaged table, and of all of a table's pages together.
 1. Every line of my table is equally wide, under the measure that I chose.
 2. Column boundaries line up on every line, wherever a span doesn't cover them.
 3. Wrapping loses nothing of my text but whitespace, and truncation always shows that it cut something.
 4. A character is never parted from its accents.
 5. The table is never wider than I allowed, and no column is narrower than its minimum.
 6. If the minimums can't fit, I'm refused and told the width needed. That width works, and no smaller one does.
-7. The decimal marks of a column line up, and no number there is cut.
-8. Wrapping cuts a word or a number, meaning the text between two neighboring places where a line may break, only if it's wider than its cell.
+7. The decimal marks of a column line up, and no number there is cut. A line with several numbers lines up on the first that has a mark, or else on the first.
+8. Wrapping cuts a word or a number, meaning the text between two neighboring places where a line may break, only if it's wider than its cell. It cuts none if no column has a `preferred_width`, and some choice of widths that meets the minimums and `max_width` has room for every word of every wrapping cell, with its indentation.
 9. Paging loses and repeats nothing: every line of text in my rows appears exactly once, in order, as far across as it does unpaged.
 10. No page is taller than I allowed, and a row, or a run of rows kept together or joined by spans, is split only if it wouldn't fit on a page of its own.
-11. Rules 1 to 8 hold across all the pages together, so every line is equally wide, and boundaries and decimal marks line up from page to page.
-12. If I set a label, every page has exactly one, made from its own number and the true number of pages.
-13. If I set no label, no page has a line for one or leaves room for one. Unpaged tables ignore the setting.
-14. If no column has a `preferred_width`, and some choice of widths that meets the minimums and `max_width` has room for every word of every wrapping cell, with its indentation, then wrapping cuts no word.
-15. A line with several numbers, as README.md's rule for a whole part separates them, lines up on the first that has a mark, or else on the first.
-16. Every page shows the whole of its cleaned label, or the pages are refused.
+11. If I set a label, every page shows exactly one, whole once it's cleaned and made from its own number and the true number of pages, or else the pages are refused. If I set none, no page has a line for one or leaves room for one.
 
 ## Other rules
 - The measure is asked about one character as a person sees it (a grapheme), and must give a space 1, since lines are padded with spaces.
@@ -41,7 +34,7 @@
 - The direction marks U+200E, U+200F and U+061C are left as they are, since Arabic and Hebrew amounts are written with them.
 - Titles and groups wrap and are never truncated. A group is centered, and a decimal column's title is aligned right.
 - Text starts at the top of its cell. Centering puts an odd space on the right.
-- A dot that has digits only after it isn't a decimal mark if it ends an abbreviation, as in `Rs.5` and `S/.5`, or if the whole part that those digits begin has a mark of its own, as in `₹.75.00`.
+- A dot that has digits only after it isn't a decimal mark if it ends an abbreviation, as in `Rs.5` and `S/.5`, or if the whole part that those digits begin has a mark of its own, as in `₹.75.00`. A last dot with no digit after it isn't such a mark, so `p = .05.` and `₹.75.` line up on their first dot.
 - The spaces that can group a number's digits are Unicode's whitespace, so a zero-width space ends a number.
 - A spanning cell takes its overflow and decimal mark from its first column. Its numbers line up with those that span the same columns.
 - If all of a span's columns have a `preferred_width`, or there's too little room for whole words, what it lacks of its minimum goes to its last column.
