@@ -200,3 +200,8 @@ test "a leading mark is passed over just if the whole number after it has a mark
   expect_lined_up_at(each("₹.75|.5", "₹.1,20,000|.50", "₹.1 200|.50", ".85 120|.50"))
   expect_lined_up_at(each("₹|.1,200", "$|.50", "p = |.05."))
 }
+
+test "a last dot isn't a mark of the digits before it, and a zero-width space ends a number" {
+  expect amounts().render(rows_of(["₹.75.", "120\u{200b}000", "1.5"]))
+    == ["  ₹.75.", "120\u{200b}000 ", "  1.5  "]
+}

@@ -108,6 +108,11 @@ test "a table fills its width only when asked" {
   expect Table { ..sheet, should_fill: true }.render([["a", "b"]])[1] == "│ a   │ b       │"
 }
 
+test "with no max_width, there's nothing to fill" {
+  expect Table { ..titled(["", ""]), should_fill: true }.render([["a", "b"]])
+    == ["┌───┬───┐", "│ a │ b │", "└───┴───┘"]
+}
+
 test "very many columns, in very many groups, don't take long" {
   count = 40_000
   var sheet = Table {

@@ -124,6 +124,13 @@ test "a heading goes to the next row's page, where the header's rule suits it" {
   ]
 }
 
+test "a heading has a page to itself if the row that it's kept with fills one" {
+  sheet = Table { ..sheet_of([""]), border: :blank, keep_with: keep_of }
+  rows = [Entry { texts: ["a"] }, Entry { texts: ["H"], keep: :next }, Entry { texts: ["1\n2\n3"] }]
+  expect ranges(sheet.render_pages(rows, 3)) == [(0, 0), (1, 1), (2, 2)]
+  expect ranges(sheet.render_pages(rows, 4)) == [(0, 0), (1, 2)]
+}
+
 test "a span is split before rows that are kept together are" {
   sheet = Table { ..sheet_of(["", ""]), border: :blank, keep_with: keep_of }
   var rows = List.filled(5, Entry { texts: ["a", "b"] })
@@ -190,6 +197,22 @@ test "a page needs room for the frame, the header and one line of a row" {
   expect ranges(statement().render_pages(entries(), 5)) == [(0, 0), (1, 1), (2, 2), (3, 3)]
   height = each(4, 0, -1, Int.min_value())
   expect statement().render_pages(entries(), height) fails TooShort { needed: 5, available: height }
+}
+
+test "a group with no titles leaves an empty row in the header, which a page has to hold" {
+  var sheet = sheet_of(["", ""])
+  for edit column in sheet.columns { column.group = "Q1" }
+  rows = [Entry { texts: ["a", "b"] }]
+  expect sheet.render_pages(rows, 6) fails TooShort { needed: 7, available: 6 }
+  expect sheet.render(rows) == [
+    "┌───────┐",
+    "│  Q1   │",
+    "├───┬───┤",
+    "│   │   │",
+    "├───┼───┤",
+    "│ a │ b │",
+    "└───┴───┘",
+  ]
 }
 
 fn too_wide(_character: Str) -> Int { 2 }
@@ -373,6 +396,21 @@ test "pages are refused if any label is wider than the table, and the widest is 
   sheet.columns[0].min_width = 11
   labels = labels_of(sheet.render_pages(payments(120), 6))
   expect labels.size == 120 and labels[0] == "  Page 1 of 120" and labels[119] == "Page 120 of 120"
+}
+
+test "a label has only the table's own width, which filling takes to max_width" {
+  sheet = Table { ..amounts(page_of), max_width: 15 }
+  expect sheet.render_pages(payments(120), 6) fails NoRoomForLabel { needed: 15, available: 12 }
+  pages = Table { ..sheet, should_fill: true }.render_pages(payments(120), 6)
+  expect pages.size == 120
+  expect pages[119].lines == [
+    "┌─────────────┐",
+    "│      Amount │",
+    "├─────────────┤",
+    "│    1,200.50 │",
+    "└─────────────┘",
+    "Page 120 of 120",
+  ]
 }
 
 fn fixed_label(_number: Int, _count: Int, text: Text) -> Text { text }

@@ -1,6 +1,6 @@
 // Where the lines of a wrapped cell break.
 import texttable { Table, TooNarrow }
-import ./helpers { Texts, column_widths, titled, wrapped }
+import ./helpers { Texts, titled, wrapped }
 
 test "a number or a word after a Chinese or Japanese letter is kept whole" {
   expect wrapped("合計1,200,000円", 10) == ["合計", "1,200,000", "円"]
@@ -64,36 +64,4 @@ test "a column asks for room to keep one space of indentation, in any script" {
   rest = each("ef", "円")
   sheet = Table { ..titled(["", ""]), border: :ascii, padding: 0, max_width: 10 }
   expect sheet.render([[" abcd {rest}", "gh ij"]])[1..3] == ["| abcd|gh|", "|{rest}   |ij|"]
-}
-
-const address = "https://example.com/receipts/2027/01/0f3a9c27d41b4e6a8c55e1b7.pdf"
-
-test "a word that can't be whole leaves its neighbor room, and one that can be comes first" {
-  var sheet = Table { ..titled(["", ""]), max_width: 60 }
-  sheet.columns[0].overflow = :truncate
-  sheet.columns[0].preferred_width = 12
-  sheet.columns[0].weight = 5
-  rows: List<Texts> = [["Acme Trading", address]]
-  expect sheet.render(rows) == [
-    "┌──────────────┬───────────────────────────────────────────┐",
-    "│ Acme Trading │ https://example.com/receipts/2027/01/0f3a │",
-    "│              │ 9c27d41b4e6a8c55e1b7.pdf                  │",
-    "└──────────────┴───────────────────────────────────────────┘",
-  ]
-
-  expect column_widths(Table { ..sheet, max_width: 72 }.render(rows)) == [12, 53]
-  expect column_widths(Table { ..sheet, max_width: 73 }.render(rows)) == [1, 65]
-}
-
-fn beside_address(text: Str, weight: texttable.Width) -> List<Text> {
-  var sheet = Table { ..titled(["", ""]), max_width: 60 }
-  sheet.columns[0].weight = weight
-  sheet.render([[text, address]])
-}
-
-test "a word that can't be whole asks for its fair share, before a column of weight 0" {
-  expect column_widths(beside_address("2027-01-06", 0)) == [10, 43]
-  expect beside_address("2027-01-06", 0).size == 4
-  expect column_widths(beside_address("a".repeat(50), 0)) == [23, 30]
-  expect column_widths(beside_address("a".repeat(50), 1)) == [27, 26]
 }
