@@ -1,5 +1,6 @@
 // Decides how wide each column is.
 import ./characters { Width }
+import ./packing { Floors, SpanFloor }
 import ./sharing { grow }
 
 // The widths that some text would like, from what it can't do without to what shows it as written.
@@ -160,17 +161,25 @@ fn least_widths(demands: [Demand], spans: [SpanDemand]) -> List<Size> {
 
   claim every at, demand in demands { is_spanned(at, spans) or result[at] <= demand.wish() }
 
-  holding_spans(demands.map(demand => demand.least()), spans)
+  least_floors(demands, spans).pack()
+}
+
+fn least_floors(demands: [Demand], spans: [SpanDemand]) -> Floors {
+  Floors { columns: demands.map(demand => demand.least()), spans: span_minimums(spans) }
+}
+
+fn span_minimums(spans: [SpanDemand]) -> List<SpanFloor> {
+  spans.map(span => SpanFloor { start: span.start, end: span.end, width: span.need.least })
 }
 
 // How wide any run of columns can get. For each boundary, this has the least that the columns
 // before it can take, and the least that those after it can.
-pub type Reach { total: Int, before: List<Size>, after: List<Size> }
+pub type Reach { total: Int, before: List<i128>, after: List<i128> }
 
 // Returns none if the room has no limit, or the minimums can't fit in it.
 pub fn reach(demands: [Demand], spans: [SpanDemand], room: Room) -> Reach? {
   available = try room.available
-  before = running_sums(least_widths(demands, spans))
+  before = least_floors(demands, spans).leftmost_places()
   if available < room.borders + before[demands.size] { return none }
 
   // The least widths put every boundary as far left as it can be, so their mirror image puts it as
@@ -178,17 +187,13 @@ pub fn reach(demands: [Demand], spans: [SpanDemand], room: Room) -> Reach? {
   count = demands.size
   mirrored =
     spans.map(span => SpanDemand { ..span, start: count - span.end, end: count - span.start })
-  after = running_sums(least_widths(demands.reversed(), mirrored)).reversed()
+  after = least_floors(demands.reversed(), mirrored).leftmost_places().reversed()
   Reach { total: available - room.borders, before, after }
 }
 
 // Returns the most that the columns from start to end get in any widths that meet the minimums.
-pub fn Reach.widest(self, start: Size, end: Size) -> Int { @total - @before[start] - @after[end] }
-
-fn running_sums(widths: [Size]) -> List<Size> {
-  var sums: List<Size> = [0]
-  for at, width in widths { sums.push(sums[at] + width) }
-  sums
+pub fn Reach.widest(self, start: Size, end: Size) -> Int {
+  Int(@total - @before[start] - @after[end])
 }
 
 // A span widens only the columns whose preference is left to their content. If it has none of
@@ -205,7 +210,7 @@ fn preferred_widths(demands: [Demand], spans: [SpanDemand]) -> List<Size> {
   limits: List<Size> =
     demands.map(demand => if demand.preferred is none { Size.largest() } else { 0 })
   spread_spans(edit widths, limits, demands, spans, need => need.full)
-  holding_spans(widths, spans)
+  Floors { columns: widths, spans: span_minimums(spans) }.pack()
 }
 
 // Returns the widths that keep words whole, as far as the preferences allow.
@@ -218,7 +223,7 @@ fn word_widths(demands: [Demand], spans: [SpanDemand], preferences: [Size]) -> L
 
   var widths = word_floors(demands, preferences)
   spread_spans(edit widths, preferences, demands, spans, need => max(need.least, need.words))
-  holding_spans(widths, spans)
+  Floors { columns: widths, spans: span_minimums(spans) }.pack()
 }
 
 // Does the same for just the cells that are in one column.
@@ -256,23 +261,29 @@ fn pack_words(
     }
   }
 
-  floors = word_floors(demands, preferences)
-  asks = spans.map(span => word_ask(span, demands, preferences))
-  if are_enough(widths, floors, asks) { return }
+  wanted = Floors {
+    columns: word_floors(demands, preferences),
+    spans: spans.map(span => word_ask(span, demands, preferences)),
+  }
+
+  if wanted.are_met_by(widths) { return }
 
   // A span's minimum may already have taken a column past its preference.
-  limits: List<Size> = List.filled_by(widths.size, at => max(widths[at], preferences[at]))
-  packed = holding_spans(floors, sparing_preferred(asks, demands, limits))
+  ceilings: List<Size?> = List.filled_by(widths.size, at => if demands[at].preferred is none {
+    none
+  } else {
+    max(widths[at], preferences[at])
+  })
+
+  packed = wanted.pack(ceilings)
   if packed.sum() <= total { widths = packed }
 }
 
-// Returns a span whose minimum is what keeps its words whole, as far as the preferences allow.
-fn word_ask(span: SpanDemand, demands: [Demand], preferences: [Size]) -> SpanDemand {
-  claim result.start == span.start
-    and result.end == span.end
-    and result.need.least >= span.need.least
+// Returns the width that keeps a span's words whole, as far as the preferences allow.
+fn word_ask(span: SpanDemand, demands: [Demand], preferences: [Size]) -> SpanFloor {
+  claim result.start == span.start and result.end == span.end and result.width >= span.need.least
   claim if demands[span.start].preferred is none {
-    result.need.least == max(span.need.least, span.need.words)
+    result.width == max(span.need.least, span.need.words)
   }
 
   (start, end) = (span.start, span.end)
@@ -283,30 +294,7 @@ fn word_ask(span: SpanDemand, demands: [Demand], preferences: [Size]) -> SpanDem
     span.need.words
   }
 
-  SpanDemand { start, end, need: Need { least: max(span.need.least, words) } }
-}
-
-// `holding_spans` gives what a span lacks to its last column. If that has a preferred_width, this
-// adds a shorter span, which asks the columns before it for what's past that column's limit.
-fn sparing_preferred(spans: [SpanDemand], demands: [Demand], limits: [Size]) -> List<SpanDemand> {
-  claim every span in spans { result.has(span) }
-  claim every part in result {
-    any span in spans { part.start == span.start and part.end <= span.end }
-  }
-
-  claim if every demand in demands { demand.preferred is none } { result == spans }
-
-  var shorter = List<SpanDemand>()
-  for span in spans {
-    var rest = span.need.least
-    for last in reverse span.start + 1..span.end {
-      if demands[last].preferred is none or rest <= limits[last] { break }
-      rest -= limits[last]
-      shorter.push(SpanDemand { start: span.start, end: last, need: Need { least: rest } })
-    }
-  }
-
-  spans + shorter
+  SpanFloor { start, end, width: max(span.need.least, words) }
 }
 
 // Shares what each span lacks among its columns by their weights. Short spans go first, since a
@@ -326,77 +314,4 @@ fn spread_spans(
     (start, end) = (span.start, span.end)
     grow(edit widths[start..end], limits[start..end], weights[start..end], wanted(span.need))
   }
-}
-
-// Widens columns by as little in all as holds every span's minimum. What a span lacks goes to its
-// last column, where it does the most for the spans that end later.
-fn holding_spans(floors: [Size], spans: [SpanDemand]) -> List<Size> {
-  require spans.all(span => span.end <= floors.size)
-  claim result.size == floors.size and every at, floor in floors { result[at] >= floor }
-  claim every at, floor in floors { is_spanned(at, spans) or result[at] == floor }
-  claim every span in spans { holds(result, span) }
-  claim every other: List<Size> {
-    if covers(other, floors, spans) { result.sum() <= other.sum() }
-  }
-
-  by_end = spans.group_by(span => span.end)
-  var widths = List<Size>(), sums: List<i128> = [0]
-  for at, floor in floors {
-    invariant are_sums(sums, widths)
-    invariant widths.size == at and every done, width in widths { width >= floors[done] }
-    invariant every span in spans { span.end > at or holds(widths, span) }
-    invariant every other: List<Size> {
-      if covers(other, floors, spans) { never_ahead(widths, other) }
-    }
-
-    ending = by_end.get(at + 1) else []
-    prove every span in ending { span.end == at + 1 and spans.has(span) }
-    width = max(floor, lack_after(sums, ending))
-    widths.push(width)
-    sums.push(sums[at] + width)
-  }
-
-  widths
-}
-
-spec fn covers(widths: [Size], floors: [Size], spans: [SpanDemand]) -> Bool {
-  widths.size == floors.size
-    and (every at, floor in floors { widths[at] >= floor })
-    and (every span in spans { holds(widths, span) })
-}
-
-fn are_enough(widths: [Size], floors: [Size], spans: [SpanDemand]) -> Bool {
-  require widths.size == floors.size, spans.all(span => span.end <= floors.size)
-  claim result == covers(widths, floors, spans)
-
-  (every at, floor in floors { widths[at] >= floor })
-    and spans.all(span => widths[span.start..span.end].sum() >= span.need.least)
-}
-
-// Whether no boundary between columns is further right with these widths than with the other ones.
-spec fn never_ahead(widths: [Size], other: [Size]) -> Bool {
-  widths.size <= other.size
-    and every end in 0..=widths.size { widths[..end].sum() <= other[..end].sum() }
-}
-
-// Whether `sums` has the width before each boundary between columns.
-spec fn are_sums(sums: [i128], widths: [Size]) -> Bool {
-  sums.size == widths.size + 1 and every end, sum in sums { sum == widths[..end].sum() }
-}
-
-// Returns how wide the next column has to be, for these spans that end with it.
-fn lack_after(sums: [i128], spans: [SpanDemand]) -> Size {
-  spec last = sums.size - 1
-
-  claim every span in spans { sums[last] - sums[span.start] + result >= span.need.least }
-  claim result == 0
-    or any span in spans { sums[last] - sums[span.start] + result == span.need.least }
-
-  so_far = sums[sums.size - 1]
-  var lack: i128 = 0
-  for span in spans {
-    lack = max(lack, span.need.least - (so_far - sums[span.start]))
-  }
-
-  Int(lack)
 }
