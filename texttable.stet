@@ -11,11 +11,12 @@ import unicode
 import ./parts/borders { Pen }
 import ./parts/cells { Typesetter }
 import ./parts/characters { Ruler }
+import ./parts/demands { Demand, Demands }
 import ./parts/drawing
 import ./parts/grid { Grid }
 import ./parts/labels { Labeler }
 import ./parts/pages
-import ./parts/widths { Demand, Room }
+import ./parts/widths { Room }
 
 // left, right, center or decimal. With decimal, each line that has a digit lines up on its decimal
 // mark and is never wrapped or truncated, and the other lines and the title are aligned right.
@@ -374,7 +375,7 @@ fn Table.limit_words(self, edit grid: Grid, pen: Pen, typesetter: Typesetter) {
   }
 
   max_width = @max_width else return
-  reach = widths.reach(@demands(grid), grid.span_demands(pen.gap()), @room(pen)) else return
+  reach = widths.reach(@demands(grid, pen), @room(pen)) else return
   grid.limit_words(max_width, reach, pen.gap(), typesetter)
 }
 
@@ -423,14 +424,14 @@ fn Table.negotiate_widths(self, grid: Grid, pen: Pen) -> List<Size> {
       }
   }
 
-  widths.negotiate(@demands(grid), grid.span_demands(pen.gap()), @room(pen))
+  widths.negotiate(@demands(grid, pen), @room(pen))
 }
 
-fn Table.demands(self, grid: Grid) -> List<Demand> {
+fn Table.demands(self, grid: Grid, pen: Pen) -> Demands {
   needs = grid.column_needs()
-  var demands = List<Demand>()
+  var columns = List<Demand>()
   for at, column in @columns {
-    demands.push(Demand {
+    columns.push(Demand {
       minimum: column.min_width,
       preferred: column.preferred_width,
       weight: column.weight,
@@ -438,7 +439,7 @@ fn Table.demands(self, grid: Grid) -> List<Demand> {
     })
   }
 
-  demands
+  Demands { columns, spans: grid.span_demands(pen.gap()) }
 }
 
 fn Table.room(self, pen: Pen) -> Room {

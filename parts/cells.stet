@@ -1,8 +1,8 @@
 // A cell's text: what width it needs, and how it's fitted to the width that it gets.
 import ./characters { Ruler, spaces_have_width, total_width, widths_add }
 import ./cleaning { clean_lines }
+import ./demands { Need }
 import ./fitting { Line, WordLimit }
-import ./widths { Need }
 
 pub type Align = left | right | center | decimal
 pub type Overflow = wrap | truncate

@@ -2,8 +2,9 @@
 import ./cells { Cell, Typesetter }
 import ./characters { Ruler }
 import ./decimals
+import ./demands { Need, SpanDemand }
 import ./fitting { WordLimit }
-import ./widths { Need, Reach, SpanDemand }
+import ./widths { Reach }
 
 // The places from row `top` and column `left` up to, but without, `bottom` and `right`.
 pub data Area { top: Size, bottom: Size, left: Size, right: Size }

@@ -25,6 +25,19 @@ pub fn Floors.are_met_by(self, widths: [Size]) -> Bool {
     and @spans.all(span => widths[span.start..span.end].sum() >= span.width)
 }
 
+// Returns the same floors for the columns in reverse order.
+pub fn Floors.mirrored(self) -> Floors {
+  count = @columns.size
+  Floors {
+    columns: @columns.reversed(),
+    spans: @spans.map(span => SpanFloor {
+      ..span,
+      start: count - span.end,
+      end: count - span.start,
+    }),
+  }
+}
+
 // Returns the widths that put each boundary between columns as far left as it can be. So what a
 // span lacks goes to its last column, where it does the most for the spans that end later. If that
 // column has a ceiling, what's over goes to the one before it, and so on as far as the span's

@@ -1,9 +1,12 @@
+import ./characters { Width }
+import ./demands { Demand, Need, SpanDemand }
+
 fn prose(words: Size, full: Size, weight: Width = 1) -> Demand {
   Demand { minimum: 0, preferred: none, weight, need: Need { least: 1, words, full } }
 }
 
 fn widths_in(available: Int?, demands: [Demand], should_fill: Bool = false) -> List<Size> {
-  negotiate(demands, [], Room { available, borders: 0, should_fill })
+  negotiate(Demands { columns: demands, spans: [] }, Room { available, borders: 0, should_fill })
 }
 
 test "with room to spare, each column gets its preference" {
@@ -42,7 +45,10 @@ test "a refusal counts the borders" {
   available = each(Int.min_value(), 0, 11)
   room = Room { available, borders: 7, should_fill: false }
   demands = [Demand { ..prose(1, 9), minimum: 4 }, prose(1, 9)]
-  expect negotiate(demands, [], room) fails TooNarrow { needed: 12, available }
+  expect negotiate(Demands { columns: demands, spans: [] }, room) fails TooNarrow {
+    needed: 12,
+    available,
+  }
 }
 
 type Small = Int where 0 <= it <= 12
@@ -60,7 +66,7 @@ test "more room never makes a column narrower" (
 }
 
 fn spanned(available: Int?, demands: [Demand], spans: [SpanDemand]) -> List<Size> {
-  negotiate(demands, spans, Room { available, borders: 0, should_fill: false })
+  negotiate(Demands { columns: demands, spans }, Room { available, borders: 0, should_fill: false })
 }
 
 fn unbreakable(start: Size, end: Size, width: Size) -> SpanDemand {
