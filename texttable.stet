@@ -13,6 +13,7 @@ import ./parts/cells { Typesetter }
 import ./parts/characters { Ruler }
 import ./parts/demands { Demand, Demands }
 import ./parts/drawing
+import ./parts/fair_share
 import ./parts/grid { Grid }
 import ./parts/labels { Labeler }
 import ./parts/pages
@@ -282,8 +283,7 @@ fn Table.lay_out(self, rows: [Row]) -> Layout? {
   grid.align_decimals(@columns.map(column => column.decimal_mark), typesetter.ruler)
 
   pen = Pen(@border, @padding, typesetter.ruler)
-  @limit_words(edit grid, pen, typesetter)
-  column_widths = @negotiate_widths(grid, pen)
+  column_widths = @negotiate_widths(grid, pen, typesetter.ruler)
   grid.fit(column_widths, pen.gap(), typesetter)
   proof stays_measured(grid, typesetter.ruler, pen.ruler)
   Layout { grid, column_widths, rules: @rules(header_rows, rows), pen, ruler: typesetter.ruler }
@@ -367,24 +367,12 @@ fn Table.rules(self, header_rows: Size, rows: [Row]) -> List<Bool> {
   rules
 }
 
-// A word that will be cut at any choice of widths mustn't take all the room from its neighbors.
-fn Table.limit_words(self, edit grid: Grid, pen: Pen, typesetter: Typesetter) {
-  claim grid.row_count == old grid.row_count and grid.column_count == old grid.column_count
-  claim every ruler: Ruler {
-    if (old grid).is_measured(ruler) { grid.is_measured(ruler) }
-  }
-
-  max_width = @max_width else return
-  reach = widths.reach(@demands(grid, pen), @room(pen)) else return
-  grid.limit_words(max_width, reach, pen.gap(), typesetter)
-}
-
 // Whether the widths meet every minimum that the user set, and leave every cell what it needs.
 spec fn Table.can_use(self, widths: [Size], grid: Grid, pen: Pen) -> Bool {
   @meets_minimums(widths) and grid.fits_in(widths, pen.gap())
 }
 
-fn Table.negotiate_widths(self, grid: Grid, pen: Pen) -> List<Size> {
+fn Table.negotiate_widths(self, grid: Grid, pen: Pen, ruler: Ruler) -> List<Size> {
   require grid.column_count == @columns.size > 0
   claim if succeeds { @can_use(result, grid, pen) }
   claim if succeeds and @max_width is some(limit) {
@@ -424,7 +412,8 @@ fn Table.negotiate_widths(self, grid: Grid, pen: Pen) -> List<Size> {
       }
   }
 
-  widths.negotiate(@demands(grid, pen), @room(pen))
+  (demands, room) = (@demands(grid, pen), @room(pen))
+  widths.negotiate(demands, fair_share.word_asks(grid, demands, room, pen.gap(), ruler), room)
 }
 
 fn Table.demands(self, grid: Grid, pen: Pen) -> Demands {

@@ -2,7 +2,7 @@
 import ./characters { Ruler, spaces_have_width, total_width, widths_add }
 import ./cleaning { clean_lines }
 import ./demands { Need }
-import ./fitting { Line, WordLimit }
+import ./fitting { Line }
 
 pub type Align = left | right | center | decimal
 pub type Overflow = wrap | truncate
@@ -18,7 +18,8 @@ pub table Ellipsis | mark: Str {
 pub type Typesetter { pub readonly ruler: Ruler, ellipsis: Line }
   claim @ellipsis.is_measured(@ruler)
 
-pub data Cell { align: Align, overflow: Overflow, lines: List<Line>, need: Need }
+// `widest_word` counts the word's indentation, and is 0 in a cell that doesn't wrap.
+pub data Cell { align: Align, overflow: Overflow, lines: List<Line>, need: Need, widest_word: Size }
 
 pub spec fn Cell.is_measured(self, ruler: Ruler) -> Bool {
   every line in @lines { line.is_measured(ruler) }
@@ -59,33 +60,24 @@ pub fn Typesetter.cell(self, text: Str, align: Align, overflow: Overflow) -> Cel
   // What it prefers is the width of its longest line.
   claim if succeeds { result.prefers_longest_line() }
 
-  var lines = List<Line>(), need = Need {}
+  var lines = List<Line>(), need = Need {}, widest_word = 0
   for line in take clean_lines(text) {
     characters = @ruler.characters(line)
     full = total_width(characters)
-    need = need.or(match overflow {
-      :wrap => Need {
-        least: fitting.widest_character(characters),
-        words: fitting.widest_word(characters),
-        full,
-      }
-      :truncate => Need { least: min(full, @ellipsis.width), full }
-    })
+    least = match overflow {
+      :wrap => fitting.widest_character(characters)
+      :truncate => min(full, @ellipsis.width)
+    }
+
+    need = need.or(Need { least, full })
+    if overflow is :wrap {
+      widest_word = max(widest_word, fitting.widest_word(characters))
+    }
 
     lines.push(Line { text: line, width: full })
   }
 
-  Cell { align, overflow, lines, need }
-}
-
-// Returns the width that a wrapping cell's words ask for, if some may be past the limit.
-pub fn Typesetter.limited_words(self, cell: Cell, limit: WordLimit) -> Size {
-  var words = 0
-  for line in cell.lines {
-    words = max(words, fitting.widest_word(@ruler.characters(line.text), limit))
-  }
-
-  words
+  Cell { align, overflow, lines, need, widest_word }
 }
 
 // Whether `fitted` has just the parts of each of `lines` in turn.
@@ -187,5 +179,5 @@ pub fn Cell.pad_number(edit self, index: Size, spaces: Size) {
 
   line.text.add(" ".repeat(spaces))
   line.width += spaces
-  @need = @need.or(Need { least: line.width, words: line.width, full: line.width })
+  @need = @need.or(Need { least: line.width, full: line.width })
 }

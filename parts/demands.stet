@@ -3,20 +3,16 @@ import ./characters { Width }
 import ./packing { Floors, SpanFloor }
 import ./sharing { grow }
 
-// The widths that some text would like, from what it can't do without to what shows it as written.
-pub data Need { least: Size = 0, words: Size = 0, full: Size = 0 }
+// The width that some text can't do without, and the width that shows it as written.
+pub data Need { least: Size = 0, full: Size = 0 }
 
 pub fn Need.or(self, other: Need) -> Need {
-  Need {
-    least: max(@least, other.least),
-    words: max(@words, other.words),
-    full: max(@full, other.full),
-  }
+  Need { least: max(@least, other.least), full: max(@full, other.full) }
 }
 
 // Returns what's still needed once some width has been found elsewhere.
 pub fn Need.less(self, found: Size) -> Need {
-  Need { least: max(@least - found, 0), words: max(@words - found, 0), full: max(@full - found, 0) }
+  Need { least: max(@least - found, 0), full: max(@full - found, 0) }
 }
 
 // What a column asks for: its user's settings, and the need of the cells that are in it alone.

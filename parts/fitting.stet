@@ -51,23 +51,35 @@ pub fn widest_character(characters: [Character]) -> Size {
   widest
 }
 
-// A cell can get no more than `widest`, and a word that's wider asks for no more than `share`.
-pub data WordLimit { widest: Size, share: Size }
+// The text between two neighboring places where a line may break. Only a line's first word has
+// indentation.
+pub data Word { indentation: Size, width: Size }
 
-// Returns the least width that a line can be wrapped to with its words and its indentation whole,
-// except as the limit says. A word that fits only without its indentation can still be whole.
-pub fn widest_word(characters: [Character], limit: WordLimit? = none) -> Size {
-  start = characters.find_where(each => not each.is_space) else characters.size
-  var widest = 0, indentation = total_width(characters[..start]), word = 0
-  for at in start..characters.size {
-    if not characters[at].is_space { word += characters[at].width }
-    if characters.get(at + 1) is some(next) and not can_break_before(next) { continue }
+pub fn Word.indented_width(self) -> Size { @indentation + @width }
 
-    var asked = indentation + word
-    if limit is some(most) and word > most.widest { asked = min(asked, most.share) }
-    (widest, indentation, word) = (max(widest, asked), 0, 0)
+pub type Words { rest: [Character], is_first: Bool }
+
+pub fn words(characters: [Character]) -> Words { Words { rest: characters, is_first: true } }
+
+pub Words is Iterator {
+  fn next(edit self) -> Word? {
+    start = try @rest.find_where(each => not each.is_space)
+    indentation = if @is_first { total_width(@rest[..start]) } else { 0 }
+    var width = @rest[start].width, end = start + 1
+    while end < @rest.size and not can_break_before(@rest[end]) {
+      width += @rest[end].width
+      end += 1
+    }
+
+    (@rest, @is_first) = (@rest[end..], false)
+    Word { indentation, width }
   }
+}
 
+// Returns the least width that a line can be wrapped to with its words and its indentation whole.
+pub fn widest_word(characters: [Character]) -> Size {
+  var widest = 0
+  for word in words(characters) { widest = max(widest, word.indented_width()) }
   widest
 }
 

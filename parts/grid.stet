@@ -3,8 +3,6 @@ import ./cells { Cell, Typesetter }
 import ./characters { Ruler }
 import ./decimals
 import ./demands { Need, SpanDemand }
-import ./fitting { WordLimit }
-import ./widths { Reach }
 
 // The places from row `top` and column `left` up to, but without, `bottom` and `right`.
 pub data Area { top: Size, bottom: Size, left: Size, right: Size }
@@ -233,31 +231,6 @@ pub fn Grid.span_demands(self, gap: Size) -> List<SpanDemand> {
   needs.map(((start, end), need) => SpanDemand { start, end, need })
 }
 
-// Has each word that can't be whole ask for no more than its cell's fair share of max_width.
-pub fn Grid.limit_words(
-  edit self,
-  max_width: Int,
-  reach: Reach,
-  gap: Size,
-  typesetter: Typesetter,
-) {
-  claim @row_count == old @row_count and @column_count == old @column_count
-
-  // No cell's text, minimum or preference changes.
-  claim @cells.size == old @cells.size and every at, placed in old @cells {
-    need = Need { ..placed.cell.need, words: @cells[at].cell.need.words }
-    @cells[at] == Placed { ..placed, cell: Cell { ..placed.cell, need } }
-  }
-
-  for edit placed in @cells {
-    area = placed.area
-    widest = reach.widest(area.left, area.right) + area.gaps_width(gap)
-    if placed.cell.need.words <= widest { continue }
-    share = Int(i128(max_width) * (area.right - area.left) / @column_count)
-    placed.cell.need.words = typesetter.limited_words(placed.cell, WordLimit { widest, share })
-  }
-}
-
 pub fn Grid.fit(edit self, widths: [Size], gap: Size, typesetter: Typesetter) {
   claim @row_count == old @row_count and @column_count == old @column_count
   claim if succeeds and (old self).is_measured(typesetter.ruler) { @is_measured(typesetter.ruler) }
@@ -286,9 +259,9 @@ pub fn Area.width(self, widths: [Size], gap: Size) -> Size {
   widths[@left..@right].sum() + @gaps_width(gap)
 }
 
-fn Area.is_one_column(self) -> Bool { @right == @left + 1 }
+pub fn Area.is_one_column(self) -> Bool { @right == @left + 1 }
 
-fn Area.gaps_width(self, gap: Size) -> Size { (@right - @left - 1) * gap }
+pub fn Area.gaps_width(self, gap: Size) -> Size { (@right - @left - 1) * gap }
 
 // No two cells cover the same place.
 pub proof fn has_one_cell(grid: Grid, row: Int, column: Int) {

@@ -3,17 +3,32 @@ import ./demands { Demands, SpanDemand }
 import ./packing { Floors }
 import ./sharing { grow }
 
-// Whether the widths meet every minimum, and have room for every word with its indentation.
-pub spec fn holds_words(widths: [Size], demands: Demands) -> Bool {
+// The room that words ask for, in each of the demands' columns and under each of their spans.
+pub data WordAsks { columns: List<Size>, spans: List<Size> }
+
+pub fn WordAsks.suit(self, demands: Demands) -> Bool {
+  @columns.size == demands.columns.size and @spans.size == demands.spans.size
+}
+
+// Whether the widths meet every minimum, and have all the room that words ask for.
+pub spec fn holds_words(widths: [Size], demands: Demands, asks: WordAsks) -> Bool {
   demands.admit(widths)
-    and (every at, demand in demands.columns { widths[at] >= demand.need.words })
-    and (every span in demands.spans { widths[span.start..span.end].sum() >= span.need.words })
+    and asks.suit(demands)
+    and (every at, asked in asks.columns { widths[at] >= asked })
+    and (every at, span in demands.spans { widths[span.start..span.end].sum() >= asks.spans[at] })
 }
 
 // Returns widths between the least ones and the total. There are two ways to give a span's words
 // their room. Sharing it by weight comes first, since that's what weights are for. Packing takes
 // less where spans overlap, so it's chosen if sharing would cut a word and packing fits.
-pub fn make_room(demands: Demands, least: [Size], preferences: [Size], total: Int) -> List<Size> {
+pub fn make_room(
+  demands: Demands,
+  asks: WordAsks,
+  least: [Size],
+  preferences: [Size],
+  total: Int,
+) -> List<Size> {
+  require asks.suit(demands)
   require least.size == demands.columns.size, preferences.size == demands.columns.size
   claim if demands.admit(least) and least.sum() <= total {
     demands.admit(result) and result.sum() <= total
@@ -25,14 +40,16 @@ pub fn make_room(demands: Demands, least: [Size], preferences: [Size], total: In
 
   // If any widths within the total have room for every word, these do.
   claim if every at, demand in demands.columns {
-    demand.preferred is none and demand.need.words <= preferences[at]
+    demand.preferred is none and asks.columns[at] <= preferences[at]
   } {
     every other: List<Size> {
-      if holds_words(other, demands) and other.sum() <= total { holds_words(result, demands) }
+      if holds_words(other, demands, asks) and other.sum() <= total {
+        holds_words(result, demands, asks)
+      }
     }
   }
 
-  wanted = wanted_floors(demands, preferences)
+  wanted = wanted_floors(demands, asks, preferences)
   shared = as_near_as_fits(demands.share_by_weight(wanted, preferences), least, demands, total)
   if wanted.are_met_by(shared) { return shared }
 
@@ -42,27 +59,28 @@ pub fn make_room(demands: Demands, least: [Size], preferences: [Size], total: In
 
 // Returns the room that each column and each span wants for its words, as far as the preferences
 // allow, and never less than its minimum.
-fn wanted_floors(demands: Demands, preferences: [Size]) -> Floors {
-  demands.floors(
-    List.filled_by(demands.columns.size, at => {
-      demand = demands.columns[at]
-      max(demand.least(), min(demand.need.words, preferences[at]))
-    }),
-    demands.spans.map(span => wanted_by_span(span, demands, preferences)),
+fn wanted_floors(demands: Demands, asks: WordAsks, preferences: [Size]) -> Floors {
+  columns: List<Size> = List.filled_by(
+    demands.columns.size,
+    at => max(demands.columns[at].least(), min(asks.columns[at], preferences[at])),
   )
+
+  spans: List<Size> = List.filled_by(
+    demands.spans.size,
+    at => wanted_by_span(demands.spans[at], asks.spans[at], demands, preferences),
+  )
+
+  demands.floors(columns, spans)
 }
 
 // The preferences hold a span back only if every one of its columns has a preferred_width.
-fn wanted_by_span(span: SpanDemand, demands: Demands, preferences: [Size]) -> Size {
+fn wanted_by_span(span: SpanDemand, asked: Size, demands: Demands, preferences: [Size]) -> Size {
   claim result >= span.need.least
-  claim if demands.columns[span.start].preferred is none {
-    result == max(span.need.least, span.need.words)
-  }
+  claim if demands.columns[span.start].preferred is none { result == max(span.need.least, asked) }
 
   SpanDemand { start, end, need } = span
   is_fixed = demands.columns[start..end].all(demand => demand.preferred is not none)
-  words = if is_fixed { min(need.words, preferences[start..end].sum()) } else { need.words }
-  max(need.least, words)
+  max(need.least, if is_fixed { min(asked, preferences[start..end].sum()) } else { asked })
 }
 
 // Returns the targets if they fit in the total, or else the least widths grown toward them.

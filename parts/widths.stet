@@ -1,7 +1,7 @@
 // Decides how wide each column is.
 import ./demands { Demands }
 import ./sharing { grow }
-import ./whole_words { holds_words }
+import ./whole_words { WordAsks, holds_words }
 
 // The table needs at least `needed` columns of the terminal, borders included.
 pub data TooNarrow { needed: Int, available: Int }
@@ -16,16 +16,16 @@ TooNarrow is Shown {
 pub data Room { available: Int?, borders: Size, should_fill: Bool }
 
 // Whether each preference is left to the text, and so is as wide as any word.
-spec fn prefer_their_text(demands: Demands) -> Bool {
-  every demand in demands.columns {
-    demand.preferred is none and demand.need.words <= demand.need.full
+spec fn prefer_their_text(demands: Demands, asks: WordAsks) -> Bool {
+  asks.suit(demands) and every at, demand in demands.columns {
+    demand.preferred is none and asks.columns[at] <= demand.need.full
   }
 }
 
 // Starts each column at its minimum, and hands out what's left in rounds: first to keep words
 // whole, then to reach the preferences, and then, if asked, to fill the room.
-pub fn negotiate(demands: Demands, room: Room) -> List<Size> {
-  require demands.columns.size > 0
+pub fn negotiate(demands: Demands, asks: WordAsks, room: Room) -> List<Size> {
+  require demands.columns.size > 0, asks.suit(demands)
   spec needed = room.borders + least_widths(demands).sum()
 
   claim if room.available is some(available) and available < needed {
@@ -47,10 +47,10 @@ pub fn negotiate(demands: Demands, room: Room) -> List<Size> {
   }
 
   // If any widths that fit have room for every word, these do.
-  claim if succeeds and room.available is some(available) and prefer_their_text(demands) {
+  claim if succeeds and room.available is some(available) and prefer_their_text(demands, asks) {
     every other: List<Size> {
-      if holds_words(other, demands) and room.borders + other.sum() <= available {
-        holds_words(result, demands)
+      if holds_words(other, demands, asks) and room.borders + other.sum() <= available {
+        holds_words(result, demands, asks)
       }
     }
   }
@@ -73,7 +73,7 @@ pub fn negotiate(demands: Demands, room: Room) -> List<Size> {
   if available < narrowest { fail TooNarrow { needed: narrowest, available } }
 
   (total, weights) = (available - room.borders, demands.weights())
-  var widths = whole_words.make_room(demands, least, preferences, total)
+  var widths = whole_words.make_room(demands, asks, least, preferences, total)
   spec start = widths
   grow(edit widths, preferences, weights, total)
   if room.should_fill {
@@ -118,26 +118,4 @@ fn preferred_widths(demands: Demands) -> List<Size> {
   limits: List<Size> =
     demands.columns.map(demand => if demand.preferred is none { Size.largest() } else { 0 })
   demands.share_by_weight(wanted, limits)
-}
-
-// How wide any run of columns can get. For each boundary, this has the least that the columns
-// before it can take, and the least that those after it can.
-pub type Reach { total: Int, before: List<i128>, after: List<i128> }
-
-// Returns none if the room has no limit, or the minimums can't fit in it.
-pub fn reach(demands: Demands, room: Room) -> Reach? {
-  available = try room.available
-  minimums = demands.minimums()
-  before = minimums.leftmost_places()
-  if available < room.borders + before[demands.columns.size] { return none }
-
-  // The least widths put every boundary as far left as it can be, so their mirror image puts it as
-  // far right.
-  after = minimums.mirrored().leftmost_places().reversed()
-  Reach { total: available - room.borders, before, after }
-}
-
-// Returns the most that the columns from start to end get in any widths that meet the minimums.
-pub fn Reach.widest(self, start: Size, end: Size) -> Int {
-  Int(@total - @before[start] - @after[end])
 }

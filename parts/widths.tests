@@ -1,25 +1,46 @@
 import ./characters { Width }
 import ./demands { Demand, Need, SpanDemand }
 
-fn prose(words: Size, full: Size, weight: Width = 1) -> Demand {
-  Demand { minimum: 0, preferred: none, weight, need: Need { least: 1, words, full } }
+// A column or a span, together with what its words ask for.
+data Column { minimum: Width = 0, preferred: Width? = none, weight: Width, words: Size, full: Size }
+data Span { start: Size, end: Size, least: Size = 0, words: Size = 0, full: Size }
+
+fn prose(words: Size, full: Size, weight: Width = 1) -> Column { Column { weight, words, full } }
+
+fn negotiated(columns: [Column], spans: [Span], room: Room) -> List<Size> {
+  demands = Demands {
+    columns: columns.map(column => Demand {
+      minimum: column.minimum,
+      preferred: column.preferred,
+      weight: column.weight,
+      need: Need { least: 1, full: column.full },
+    }),
+    spans: spans.map(span => SpanDemand {
+      start: span.start,
+      end: span.end,
+      need: Need { least: span.least, full: span.full },
+    }),
+  }
+
+  asks = WordAsks { columns: columns.map(each => each.words), spans: spans.map(each => each.words) }
+  negotiate(demands, asks, room)
 }
 
-fn widths_in(available: Int?, demands: [Demand], should_fill: Bool = false) -> List<Size> {
-  negotiate(Demands { columns: demands, spans: [] }, Room { available, borders: 0, should_fill })
+fn widths_in(available: Int?, columns: [Column], should_fill: Bool = false) -> List<Size> {
+  negotiated(columns, [], Room { available, borders: 0, should_fill })
 }
 
 test "with room to spare, each column gets its preference" {
-  demands = [
+  columns = [
     prose(3, 10),
-    Demand { ..prose(3, 10), preferred: 6 },
-    Demand { ..prose(1, 2), minimum: 4 },
+    Column { ..prose(3, 10), preferred: 6 },
+    Column { ..prose(1, 2), minimum: 4 },
   ]
-  expect widths_in(each(none, some(20), some(Int.max_value())), demands) == [10, 6, 4]
+  expect widths_in(each(none, some(20), some(Int.max_value())), columns) == [10, 6, 4]
 }
 
 test "a minimum outranks a preference" {
-  expect widths_in(80, [Demand { ..prose(3, 10), minimum: 5, preferred: 2 }]) == [5]
+  expect widths_in(80, [Column { ..prose(3, 10), minimum: 5, preferred: 2 }]) == [5]
 }
 
 test "whole words come before anyone's preference" {
@@ -44,11 +65,8 @@ test "a column of weight 0 still keeps its words whole before another reaches it
 test "a refusal counts the borders" {
   available = each(Int.min_value(), 0, 11)
   room = Room { available, borders: 7, should_fill: false }
-  demands = [Demand { ..prose(1, 9), minimum: 4 }, prose(1, 9)]
-  expect negotiate(Demands { columns: demands, spans: [] }, room) fails TooNarrow {
-    needed: 12,
-    available,
-  }
+  columns = [Column { ..prose(1, 9), minimum: 4 }, prose(1, 9)]
+  expect negotiated(columns, [], room) fails TooNarrow { needed: 12, available }
 }
 
 type Small = Int where 0 <= it <= 12
@@ -59,23 +77,23 @@ test "more room never makes a column narrower" (
   spare: u8,
   should_fill: Bool,
 ) {
-  demands = ([first] + rest).map(((words, full, weight)) => prose(words, full, weight))
-  before = widths_in(demands.size + spare, demands, should_fill)
-  after = widths_in(demands.size + spare + 1, demands, should_fill)
+  columns = ([first] + rest).map(((words, full, weight)) => prose(words, full, weight))
+  before = widths_in(columns.size + spare, columns, should_fill)
+  after = widths_in(columns.size + spare + 1, columns, should_fill)
   for at, width in before { expect after[at] >= width }
 }
 
-fn spanned(available: Int?, demands: [Demand], spans: [SpanDemand]) -> List<Size> {
-  negotiate(Demands { columns: demands, spans }, Room { available, borders: 0, should_fill: false })
+fn spanned(available: Int?, columns: [Column], spans: [Span]) -> List<Size> {
+  negotiated(columns, spans, Room { available, borders: 0, should_fill: false })
 }
 
-fn unbreakable(start: Size, end: Size, width: Size) -> SpanDemand {
-  SpanDemand { start, end, need: Need { least: width, words: width, full: width } }
+fn unbreakable(start: Size, end: Size, width: Size) -> Span {
+  Span { start, end, least: width, words: width, full: width }
 }
 
 test "a span's preference is shared by weight among the columns that have none of their own" {
-  span = SpanDemand { start: 0, end: 3, need: Need { least: 1, words: 4, full: 17 } }
-  fixed = Demand { ..prose(1, 1), preferred: 3 }
+  span = Span { start: 0, end: 3, least: 1, words: 4, full: 17 }
+  fixed = Column { ..prose(1, 1), preferred: 3 }
   expect spanned(none, [prose(1, 1, 2), fixed, prose(1, 1)], [span]) == [9, 3, 5]
   expect spanned(none, [fixed, fixed, fixed], [span]) == [3, 3, 3]
 }
@@ -86,15 +104,15 @@ test "a span that its columns' preferences hold widens nothing" {
 }
 
 test "a long span uses what a short one within it has added" {
-  demands = [prose(1, 1), prose(1, 1), prose(1, 1)]
-  expect spanned(none, demands, [unbreakable(0, 3, 12), unbreakable(0, 2, 12)]) == [6, 6, 1]
+  columns = [prose(1, 1), prose(1, 1), prose(1, 1)]
+  expect spanned(none, columns, [unbreakable(0, 3, 12), unbreakable(0, 2, 12)]) == [6, 6, 1]
 }
 
 test "overlapping spans share the column that they have in common" {
-  demands = [prose(1, 1), prose(1, 1), prose(1, 1)]
+  columns = [prose(1, 1), prose(1, 1), prose(1, 1)]
   spans = [unbreakable(1, 3, 10), unbreakable(0, 2, 10)]
-  expect spanned(11, demands, spans) == [1, 9, 1]
-  expect spanned(10, demands, spans) fails TooNarrow { needed: 11, available: 10 }
+  expect spanned(11, columns, spans) == [1, 9, 1]
+  expect spanned(10, columns, spans) fails TooNarrow { needed: 11, available: 10 }
 }
 
 data Share { gain: Int, weight: Width, wants_more: Bool }
@@ -129,16 +147,16 @@ fn Number.value(self) -> Width {
 }
 
 test "spare width is shared fairly by weight, however large the widths and weights are" (
-  columns: [(Number, Number); 4],
+  drawn: [(Number, Number); 4],
   spare: Number,
 ) {
-  demands = columns.map(((more, weight)) => prose(1, 1 + more.value(), weight.value()))
-  widths = widths_in(4 + spare.value(), demands)
-  expect widths.sum() == min(4 + spare.value(), demands.sum(demand => demand.need.full))
+  columns = drawn.map(((more, weight)) => prose(1, 1 + more.value(), weight.value()))
+  widths = widths_in(4 + spare.value(), columns)
+  expect widths.sum() == min(4 + spare.value(), columns.sum(column => column.full))
   expect_fair(List.filled_by(4, at => Share {
     gain: widths[at] - 1,
-    weight: demands[at].weight,
-    wants_more: widths[at] < demands[at].need.full,
+    weight: columns[at].weight,
+    wants_more: widths[at] < columns[at].full,
   }))
 }
 
@@ -146,13 +164,13 @@ test "what a span lacks is shared fairly by the weights of its own columns" (
   weights: [Number; 4],
   lack: Number,
 ) {
-  demands = weights.map(weight => prose(1, 1, weight.value()))
-  span = SpanDemand { start: 1, end: 4, need: Need { full: 3 + lack.value() } }
-  widths = spanned(none, demands, [span])
+  columns = weights.map(weight => prose(1, 1, weight.value()))
+  span = Span { start: 1, end: 4, full: 3 + lack.value() }
+  widths = spanned(none, columns, [span])
   expect widths[0] == 1 and widths.sum() == 4 + lack.value()
   expect_fair(List.filled_by(3, at => Share {
     gain: widths[at + 1] - 1,
-    weight: demands[at + 1].weight,
+    weight: columns[at + 1].weight,
     wants_more: true,
   }))
 }
