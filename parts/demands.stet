@@ -45,12 +45,27 @@ pub spec fn Demands.is_spanned(self, at: Int) -> Bool {
 pub fn Demands.weights(self) -> List<Width> { @columns.map(demand => demand.weight) }
 
 pub fn Demands.minimums(self) -> Floors {
+  claim @have_floors(result)
+  claim every at, demand in @columns { result.columns[at] == demand.least() }
+  claim every at, span in @spans { result.spans[at].width == span.need.least }
+
   @floors(@columns.map(demand => demand.least()), @spans.map(span => span.need.least))
+}
+
+// Whether these floors are for just the same columns and spans, in the same order.
+pub spec fn Demands.have_floors(self, floors: Floors) -> Bool {
+  floors.columns.size == @columns.size
+    and floors.spans.size == @spans.size
+    and every at, span in @spans {
+      floors.spans[at].start == span.start and floors.spans[at].end == span.end
+    }
 }
 
 // Returns floors that have these widths for the columns and the spans, in their order.
 pub fn Demands.floors(self, take columns: List<Size>, spans: [Size]) -> Floors {
   require columns.size == @columns.size, spans.size == @spans.size
+  claim @have_floors(result) and result.columns == old columns
+  claim every at, width in spans { result.spans[at].width == width }
 
   var floors = List<SpanFloor>()
   for at, SpanDemand { start, end, .. } in @spans {
@@ -63,11 +78,11 @@ pub fn Demands.floors(self, take columns: List<Size>, spans: [Size]) -> Floors {
 // Starts the columns at the floors that are wanted, and shares what each span lacks among its own
 // by their weights, up to their limits. Only a span's minimum can take a column past its limit.
 pub fn Demands.share_by_weight(self, wanted: Floors, limits: [Size]) -> List<Size> {
-  require wanted.columns.size == @columns.size
-  claim result.size == @columns.size and every at, floor in wanted.columns { result[at] >= floor }
-  claim every span in @spans { result[span.start..span.end].sum() >= span.need.least }
-  claim every at, floor in wanted.columns {
-    @is_spanned(at) or wanted.is_spanned(at) or result[at] == floor
+  claim if @have_floors(wanted) {
+    result.size == @columns.size
+      and (every at, floor in wanted.columns { result[at] >= floor })
+      and (every at, floor in wanted.columns { @is_spanned(at) or result[at] == floor })
+      and (every span in @spans { result[span.start..span.end].sum() >= span.need.least })
   }
 
   var widths = copy wanted.columns

@@ -60,6 +60,18 @@ pub fn make_room(
 // Returns the room that each column and each span wants for its words, as far as the preferences
 // allow, and never less than its minimum.
 fn wanted_floors(demands: Demands, asks: WordAsks, preferences: [Size]) -> Floors {
+  claim demands.have_floors(result)
+  claim every at, demand in demands.columns {
+    result.columns[at] == max(demand.least(), min(asks.columns[at], preferences[at]))
+  }
+
+  claim every at, span in demands.spans { result.spans[at].width >= span.need.least }
+  claim every at, span in demands.spans {
+    if demands.columns[span.start].preferred is none {
+      result.spans[at].width == max(span.need.least, asks.spans[at])
+    }
+  }
+
   columns: List<Size> = List.filled_by(
     demands.columns.size,
     at => max(demands.columns[at].least(), min(asks.columns[at], preferences[at])),
