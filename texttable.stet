@@ -16,6 +16,7 @@ import ./parts/drawing
 import ./parts/fair_share
 import ./parts/grid { Grid }
 import ./parts/labels { Labeler }
+import ./parts/layout { Layout }
 import ./parts/pages
 import ./parts/widths { Room }
 
@@ -176,13 +177,11 @@ pub fn Table.render(self, rows: [Row]) -> List<Text> fails TooNarrow | BadSpan |
 
   // The lines are just as they were drawn, and `draw` claims that their boundaries line up.
   claim if succeeds and not result.is_empty() {
-    any drawing.draw(_, _, _, _) returned lines { lines == result }
+    any drawing.draw(_) returned lines { lines == result }
   }
 
-  claim before drawing.draw(grid, _, _, pen) { grid.is_measured(pen.ruler) }
-
-  // The columns that are drawn meet the user's minimums.
-  claim before drawing.draw(_, drawn, _, _) { @meets_minimums(drawn) }
+  // What's drawn has been measured, and its columns meet the user's minimums.
+  claim before drawing.draw(layout) { layout.is_measured() and @meets_minimums(layout.widths) }
 
   // There's a line for each row and for the header, so the claims above can't be met by having
   // none.
@@ -192,8 +191,8 @@ pub fn Table.render(self, rows: [Row]) -> List<Text> fails TooNarrow | BadSpan |
 
   claim if fails TooNarrow { needed, available } { @max_width == available and available < needed }
 
-  Layout { grid, column_widths, rules, pen, .. } = @lay_out(rows) else return []
-  drawing.draw(grid, column_widths, rules, pen)
+  layout = @lay_out(rows) else return []
+  drawing.draw(layout)
 }
 
 // Returns the table in pages of at most `height` lines. Each has the frame, the header and any
@@ -207,8 +206,11 @@ pub fn Table.render_pages(self, rows: [Row], height: Int) -> List<Page>
 
   // The lines of all the pages are equally wide, and no wider than the user allowed.
   claim if succeeds and not result.is_empty() { @are_even(result) }
-  claim before pages.draw(grid, _, _, pen, _, _, _, _) { grid.is_measured(pen.ruler) }
-  claim before pages.draw(widths: drawn) { @meets_minimums(drawn) }
+
+  // What's drawn has been measured, and its columns meet the user's minimums.
+  claim before pages.draw(layout: layout) {
+    layout.is_measured() and @meets_minimums(layout.widths)
+  }
 
   // Each page ends with the whole label for its own number and the true number of pages.
   claim if succeeds and not result.is_empty() and @page_label is some(label) {
@@ -225,7 +227,7 @@ pub fn Table.render_pages(self, rows: [Row], height: Int) -> List<Page>
   }
 
   claim if succeeds and not result.is_empty() {
-    any pages.draw(_, _, _, _, _, _, _, _) returned bare {
+    any pages.draw returned bare {
       if @page_label is none { result == bare } else { pages.have_one_more_line(result, bare) }
     }
   }
@@ -237,38 +239,28 @@ pub fn Table.render_pages(self, rows: [Row], height: Int) -> List<Page>
 
   claim if fails TooShort { needed, available } { available == height and available < needed }
 
-  Layout { grid, column_widths, rules, pen, ruler } = @lay_out(rows) else return []
+  layout = @lay_out(rows) else return []
   keeps = rows.map(row => if @keep_with is some(keep_of) { keep_of(row) } else { Keep.neither })
   label_height = if @page_label is none { 0 } else { 1 }
-  var drawn =
-    pages.draw(grid, column_widths, rules, pen, @header_rows(), keeps, height, label_height)
+  var drawn = pages.draw(layout, keeps, height, label_height)
   if @page_label is some(label) {
-    width = column_widths.sum() + pen.borders_width(column_widths.size)
-    prove every page in drawn { pages.has_width(page, width, ruler) } by {
-      pages.widths_agree(pen.ruler, ruler, page, width)
-    }
-
-    pages.add_labels(edit drawn, Labeler { label, width, ruler })
+    pages.add_labels(edit drawn, Labeler { label, width: layout.width(), ruler: layout.pen.ruler })
   }
 
   drawn
 }
-
-// All that's settled about a table before any of it is drawn.
-data Layout { grid: Grid, column_widths: List<Size>, rules: List<Bool>, pen: Pen, ruler: Ruler }
 
 // Places the cells and fits them to their columns. Returns none for a table with no cells.
 fn Table.lay_out(self, rows: [Row]) -> Layout? {
   spec least_rows = rows.size + if @has_headings() { 1 } else { 0 }
 
   claim if succeeds { (result is none) == (@columns.is_empty() or least_rows == 0) }
-  claim if succeeds and result is some(Layout { grid, column_widths, pen, ruler, .. }) {
-    grid.row_count >= least_rows
-      and identical(pen.ruler.measure, @measure)
-      and identical(ruler.measure, @measure)
-      and grid.is_measured(pen.ruler)
-      and @meets_minimums(column_widths)
-      and @allows(pen.table_width(column_widths))
+  claim if succeeds and result is some(layout) {
+    layout.grid.row_count >= least_rows
+      and identical(layout.pen.ruler.measure, @measure)
+      and layout.is_measured()
+      and @meets_minimums(layout.widths)
+      and @allows(layout.pen.table_width(layout.widths))
   }
 
   claim if fails TooNarrow { needed, available } { @max_width == available and available < needed }
@@ -277,28 +269,32 @@ fn Table.lay_out(self, rows: [Row]) -> Layout? {
   if @columns.is_empty() or header_rows + rows.size == 0 { return none }
 
   typesetter = Typesetter(Ruler(@measure), @ellipsis)
+  var grid = @place_cells(header_rows, rows, typesetter)
+  pen = Pen(@border, @padding, typesetter.ruler)
+  column_widths = @negotiate_widths(grid, pen)
+  grid.fit(column_widths, pen.gap(), typesetter)
+  Layout {
+    grid,
+    header_rows,
+    widths: column_widths,
+    has_rule_above: @rules(header_rows, rows),
+    pen,
+  }
+}
+
+// Returns a grid of the headings and the rows' cells, with their numbers lined up.
+fn Table.place_cells(self, header_rows: Size, rows: [Row], typesetter: Typesetter) -> Grid {
+  claim if succeeds {
+    result.row_count == header_rows + rows.size
+      and result.column_count == @columns.size
+      and result.is_measured(typesetter.ruler)
+  }
+
   var grid = Grid(header_rows + rows.size, @columns.size)
   if header_rows > 0 { @add_header(edit grid, header_rows, typesetter) }
   @add_body(edit grid, header_rows, rows, typesetter)
   grid.align_decimals(@columns.map(column => column.decimal_mark), typesetter.ruler)
-
-  pen = Pen(@border, @padding, typesetter.ruler)
-  column_widths = @negotiate_widths(grid, pen, typesetter.ruler)
-  grid.fit(column_widths, pen.gap(), typesetter)
-  proof stays_measured(grid, typesetter.ruler, pen.ruler)
-  Layout { grid, column_widths, rules: @rules(header_rows, rows), pen, ruler: typesetter.ruler }
-}
-
-// Without this, the prover needs a long search to see that the pen's ruler is the typesetter's.
-proof fn stays_measured(grid: Grid, ruler: Ruler, other: Ruler) {
-  require identical(ruler.measure, other.measure), grid.is_measured(ruler)
-  claim grid.is_measured(other)
-
-  prove every placed in grid.cells { placed.cell.is_measured(other) } by {
-    prove every line in placed.cell.lines { line.is_measured(other) } by {
-      characters.rulers_agree(ruler, other, line.text.bytes, line.width)
-    }
-  }
+  grid
 }
 
 fn Table.header_rows(self) -> Size {
@@ -372,7 +368,7 @@ spec fn Table.can_use(self, widths: [Size], grid: Grid, pen: Pen) -> Bool {
   @meets_minimums(widths) and grid.fits_in(widths, pen.gap())
 }
 
-fn Table.negotiate_widths(self, grid: Grid, pen: Pen, ruler: Ruler) -> List<Size> {
+fn Table.negotiate_widths(self, grid: Grid, pen: Pen) -> List<Size> {
   require grid.column_count == @columns.size > 0
   claim if succeeds { @can_use(result, grid, pen) }
   claim if succeeds and @max_width is some(limit) {
@@ -413,7 +409,7 @@ fn Table.negotiate_widths(self, grid: Grid, pen: Pen, ruler: Ruler) -> List<Size
   }
 
   (demands, room) = (@demands(grid, pen), @room(pen))
-  widths.negotiate(demands, fair_share.word_asks(grid, demands, room, pen.gap(), ruler), room)
+  widths.negotiate(demands, fair_share.word_asks(grid, demands, room, pen.gap(), pen.ruler), room)
 }
 
 fn Table.demands(self, grid: Grid, pen: Pen) -> Demands {

@@ -31,7 +31,7 @@ pub type Pen {
   vertical: Line,
   junctions: List<Line>,
   filler: Text,  // This is 1 wide, and makes up what a wide horizontal stroke can't.
-  pub readonly ruler: ProofOnly<Ruler>,
+  pub readonly ruler: Ruler,
 }
   claim @horizontal.is_measured(@ruler) and @ruler.has_width(@filler.bytes, 1)
   claim every glyph in [@vertical] + @junctions {
@@ -57,7 +57,7 @@ pub fn Pen.new(border: Border, padding: Width, ruler: Ruler) -> Pen {
     vertical: glyphs[1],
     junctions: glyphs[2..],
     filler: if ruler.width("-") == 1 { "-" } else { " " },
-    ruler: proof_only(ruler),
+    ruler,
   }
 }
 

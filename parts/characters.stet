@@ -189,30 +189,6 @@ fn is_opening(c: Char) -> Bool {
   unicode.category(c) is :open_punctuation | :initial_punctuation
 }
 
-// A width depends only on the measure.
-pub proof fn rulers_agree(ruler: Ruler, other: Ruler, text: [u8], width: Int) {
-  require identical(ruler.measure, other.measure), ruler.has_width(text, width)
-  claim other.has_width(text, width)
-  decreases text.size
-
-  prove every piece: Text {
-    rest = text.size - piece.size
-    if 0 <= rest < text.size
-        and text[rest..] == piece.bytes
-        and answer(ruler.measure, piece) is some(last)
-        and ruler.has_width(text[..rest], width - last) {
-      other.has_width(text, width)
-    }
-  } by {
-    rest = text.size - piece.size
-    if 0 <= rest < text.size
-        and answer(ruler.measure, piece) is some(last)
-        and ruler.has_width(text[..rest], width - last) {
-      rulers_agree(ruler, other, text[..rest], width - last)
-    }
-  }
-}
-
 // Joining two texts adds their widths.
 pub proof fn widths_add(
   ruler: Ruler,

@@ -2,6 +2,7 @@
 import ./borders { Arms, Pen, add_spaces }
 import ./cells { Align }
 import ./grid { Area, Grid, Placed, has_one_cell }
+import ./layout { Layout }
 
 // The rows on each side of a line of output. They're the same row for a line of text, and differ
 // for a rule. The top and the bottom of a frame have a row on one side only.
@@ -19,6 +20,10 @@ pub data Drawing {
   pen: read Pen,
   widths: [Size],
   first_lines: List<Size>,  // This says on which line of output each row's text begins.
+}
+
+pub fn Drawing.new(layout: Layout, take first_lines: List<Size>) -> Drawing {
+  Drawing { grid: layout.grid, pen: layout.pen, widths: layout.widths, first_lines }
 }
 
 // How far from the start of a line a boundary begins. It's the same for every line.
@@ -60,41 +65,43 @@ pub spec fn is_lined_up(
   }
 }
 
-// `has_rule_above` has an item for each row.
-pub fn draw(grid: Grid, widths: [Size], has_rule_above: [Bool], pen: Pen) -> List<Text> {
-  require widths.size == grid.column_count > 0, grid.row_count > 0
-  spec is_measured = grid.is_measured(pen.ruler)
-
-  claim result.size >= grid.row_count
+pub fn draw(layout: Layout) -> List<Text> {
+  require layout.widths.size == layout.grid.column_count > 0, layout.grid.row_count > 0
+  claim result.size >= layout.grid.row_count
 
   // Every line is equally wide.
-  claim if is_measured {
-    every line in result { pen.ruler.has_width(line.bytes, pen.table_width(widths)) }
+  claim if layout.is_measured() {
+    every line in result {
+      layout.pen.ruler.has_width(line.bytes, layout.pen.table_width(layout.widths))
+    }
   }
 
   // Column boundaries line up wherever a span doesn't cover them.
-  claim if is_measured and stack_rows(grid, has_rule_above, pen) returns (bands, _) {
+  claim if layout.is_measured() and stack_rows(layout) returns (bands, _) {
+    Layout { grid, widths, pen, .. } = layout
     result.size == bands.size and every at, line in result {
       is_lined_up(line.bytes, widths.size + 1, bands[at], grid, widths, pen)
     }
   }
 
-  (bands, first_lines) = stack_rows(grid, has_rule_above, pen)
-  drawing = Drawing { grid, pen, widths, first_lines }
+  (bands, first_lines) = stack_rows(layout)
+  drawing = Drawing(layout, first_lines)
   List.filled_by(bands.size, index => drawing.line(index, bands[index]))
 }
 
 // Returns a band for each line of output, and each row's first line. A cell that spans rows uses
 // the lines of the rules that it crosses, and if it still lacks any, its last row grows.
-pub fn stack_rows(grid: Grid, has_rule_above: [Bool], pen: Pen) -> (List<Band>, List<Size>) {
-  require grid.row_count > 0
-  claim result.0.size >= grid.row_count and every band in result.0 { band.is_within(grid) }
+pub fn stack_rows(layout: Layout) -> (List<Band>, List<Size>) {
+  require layout.grid.row_count > 0
+  claim result.0.size >= layout.grid.row_count
+  claim every band in result.0 { band.is_within(layout.grid) }
 
   // Each row has a line before the bottom of the frame.
   claim every first in result.1 {
-    first < result.0.size - if pen.border.has_frame { 1 } else { 0 }
+    first < result.0.size - if layout.pen.border.has_frame { 1 } else { 0 }
   }
 
+  Layout { grid, has_rule_above, pen, .. } = layout
   var bands = List<Band>(), first_lines = List<Size>()
   if pen.border.has_frame { bands.push(Band { above: none, below: 0 }) }
   for row in 0..grid.row_count {

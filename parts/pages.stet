@@ -1,9 +1,8 @@
 // Draws a fitted grid in pages, each of which is a complete table.
-import ./borders { Pen }
-import ./characters { Ruler, rulers_agree }
+import ./characters { Ruler }
 import ./drawing { Band, Drawing, is_lined_up }
-import ./grid { Grid }
 import ./labels { Labeler }
+import ./layout { Layout }
 import ./paging { BodyLine, Seam, Stretch }
 
 // Which of its neighbors a row should share a page with.
@@ -17,15 +16,6 @@ pub data Page { lines: List<Text>, rows: RowRange? }
 
 pub spec fn has_width(page: Page, width: Int, ruler: Ruler) -> Bool {
   every line in page.lines { ruler.has_width(line.bytes, width) }
-}
-
-pub proof fn widths_agree(ruler: Ruler, other: Ruler, page: Page, width: Int) {
-  require identical(ruler.measure, other.measure), has_width(page, width, ruler)
-  claim has_width(page, width, other)
-
-  prove every line in page.lines { other.has_width(line.bytes, width) } by {
-    rulers_agree(ruler, other, line.bytes, width)
-  }
 }
 
 pub data TooShort { needed: Int, available: Int }
@@ -43,30 +33,24 @@ spec fn Scroll.is_ready(self) -> Bool {
   every band in @bands { @drawing.is_ready(band) }
 }
 
-// `has_rule_above` has an item for each row of the grid, and `keeps` for each below the header.
-// Each page leaves `label_height` lines of the height free.
-pub fn draw(
-  grid: Grid,
-  widths: [Size],
-  has_rule_above: [Bool],
-  pen: Pen,
-  header_rows: Size,
-  keeps: [Keep],
-  height: Int,
-  label_height: Size,
-) -> List<Page> {
-  require widths.size == grid.column_count > 0, grid.row_count > 0
+// `keeps` has an item for each row below the header. Each page leaves `label_height` lines of the
+// height free.
+pub fn draw(layout: Layout, keeps: [Keep], height: Int, label_height: Size) -> List<Page> {
+  require layout.widths.size == layout.grid.column_count > 0, layout.grid.row_count > 0
   claim if succeeds {
     not result.is_empty() and every page in result { 0 < page.lines.size <= height - label_height }
   }
 
-  claim if succeeds and grid.is_measured(pen.ruler) {
-    every page in result { has_width(page, pen.table_width(widths), pen.ruler) }
+  claim if succeeds and layout.is_measured() {
+    every page in result {
+      has_width(page, layout.pen.table_width(layout.widths), layout.pen.ruler)
+    }
   }
 
   // A height is refused just if it can't hold the lines above the rows, one more, and the bottom of
   // the frame, or the whole table if that has no rows, and then the label.
-  claim if drawing.stack_rows(grid, has_rule_above, pen) returns (bands, first_lines) {
+  claim if drawing.stack_rows(layout) returns (bands, first_lines) {
+    Layout { grid, header_rows, pen, .. } = layout
     least = label_height
       + if header_rows == grid.row_count {
         bands.size
@@ -78,15 +62,16 @@ pub fn draw(
       and if fails TooShort { needed, available } { needed == least and available == height }
   }
 
-  if header_rows == grid.row_count {
-    lines = drawing.draw(grid, widths, has_rule_above, pen)
+  header_rows = layout.header_rows
+  if header_rows == layout.grid.row_count {
+    lines = drawing.draw(layout)
     needed = lines.size + label_height
     if height < needed { fail TooShort { needed, available: height } }
     return [Page { lines, rows: none }]
   }
 
-  (bands, first_lines) = drawing.stack_rows(grid, has_rule_above, pen)
-  scroll = Scroll { drawing: Drawing { grid, pen, widths, first_lines }, bands, header_rows, keeps }
+  (bands, first_lines) = drawing.stack_rows(layout)
+  scroll = Scroll { drawing: Drawing(layout, first_lines), bands, header_rows, keeps }
   repeated = scroll.head() + scroll.foot() + label_height
   if height <= repeated { fail TooShort { needed: repeated + 1, available: height } }
   paging.split(scroll.body(), height - repeated).map(stretch => scroll.page(stretch))
