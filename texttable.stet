@@ -11,14 +11,14 @@ import unicode
 import ./parts/borders { Pen }
 import ./parts/cells { Typesetter }
 import ./parts/characters { Ruler }
-import ./parts/demands { Demand, Demands }
 import ./parts/drawing
-import ./parts/fair_share
 import ./parts/grid { Grid }
 import ./parts/labels { Labeler }
 import ./parts/layout { Layout }
 import ./parts/pages
 import ./parts/widths { Room }
+
+part parts/placing, parts/negotiating
 
 // left, right, center or decimal. With decimal, each line that has a digit lines up on its decimal
 // mark and is never wrapped or truncated, and the other lines and the title are aligned right.
@@ -279,158 +279,5 @@ fn Table.lay_out(self, rows: [Row]) -> Layout? {
     widths: column_widths,
     has_rule_above: @rules(header_rows, rows),
     pen,
-  }
-}
-
-// Returns a grid of the headings and the rows' cells, with their numbers lined up.
-fn Table.place_cells(self, header_rows: Size, rows: [Row], typesetter: Typesetter) -> Grid {
-  claim if succeeds {
-    result.row_count == header_rows + rows.size
-      and result.column_count == @columns.size
-      and result.is_measured(typesetter.ruler)
-  }
-
-  var grid = Grid(header_rows + rows.size, @columns.size)
-  if header_rows > 0 { @add_header(edit grid, header_rows, typesetter) }
-  @add_body(edit grid, header_rows, rows, typesetter)
-  grid.align_decimals(@columns.map(column => column.decimal_mark), typesetter.ruler)
-  grid
-}
-
-fn Table.header_rows(self) -> Size {
-  if @columns.any(column => not column.group.is_empty()) { return 2 }
-  if @columns.any(column => not column.title.is_empty()) { 1 } else { 0 }
-}
-
-// A title goes below its column's group, or takes the header's whole height if there's none.
-fn Table.add_header(self, edit grid: Grid, header_rows: Size, typesetter: Typesetter) {
-  claim grid.row_count == old grid.row_count and grid.column_count == old grid.column_count
-  claim if succeeds and (old grid).is_measured(typesetter.ruler) {
-    grid.is_measured(typesetter.ruler)
-  }
-
-  for row in 0..header_rows {
-    for at, column in @columns {
-      if grid.is_covered(row, at) { continue }
-      (text, span) = if row == 0 and not column.group.is_empty() {
-        (column.group, Span { columns: @group_size(at), align: :center })
-      } else {
-        (column.title, Span { rows: header_rows - row, align: title_align(column.align) })
-      }
-
-      cell = typesetter.cell(text, span.align else column.align, :wrap)
-      grid.add(row, at, span.rows, span.columns, cell) catch _ { panic("headings fit together") }
-    }
-  }
-}
-
-// Returns how many columns in a row, from this one on, are in its group.
-fn Table.group_size(self, start: Size) -> Size {
-  rest = @columns[start..]
-  rest.find_where(column => column.group != rest[0].group) else rest.size
-}
-
-// A title such as "2026" isn't one of its column's numbers.
-fn title_align(align: Align) -> Align? {
-  if align is :decimal { :right } else { none }
-}
-
-fn Table.add_body(self, edit grid: Grid, header_rows: Size, rows: [Row], typesetter: Typesetter) {
-  claim grid.row_count == old grid.row_count and grid.column_count == old grid.column_count
-  claim if succeeds and (old grid).is_measured(typesetter.ruler) {
-    grid.is_measured(typesetter.ruler)
-  }
-
-  for index, row in rows {
-    for at, column in @columns {
-      if grid.is_covered(header_rows + index, at) { continue }
-      span = if column.span is some(span_of) { span_of(row) } else { Span {} }
-      cell = typesetter.cell(column.text(row), span.align else column.align, column.overflow)
-      grid.add(header_rows + index, at, span.rows, span.columns, cell) catch problem {
-        fail BadSpan { row: index, column: at, problem }
-      }
-    }
-  }
-}
-
-// Says for each row of the grid whether it has a rule above it.
-fn Table.rules(self, header_rows: Size, rows: [Row]) -> List<Bool> {
-  var rules = List.filled(header_rows, true)
-  for index, row in rows {
-    rules.push(index == 0 or (@has_rule_above is some(is_ruled) and is_ruled(row)))
-  }
-
-  rules
-}
-
-// Whether the widths meet every minimum that the user set, and leave every cell what it needs.
-spec fn Table.can_use(self, widths: [Size], grid: Grid, pen: Pen) -> Bool {
-  @meets_minimums(widths) and grid.fits_in(widths, pen.gap())
-}
-
-fn Table.negotiate_widths(self, grid: Grid, pen: Pen) -> List<Size> {
-  require grid.column_count == @columns.size > 0
-  claim if succeeds { @can_use(result, grid, pen) }
-  claim if succeeds and @max_width is some(limit) {
-    used = pen.table_width(result)
-    used <= limit and (used == limit or not @should_fill)
-  }
-
-  // A column falls short of its preference only if the table takes all of max_width.
-  claim if succeeds and not (@max_width is some(limit) and pen.table_width(result) == limit) {
-    (every at, column in @columns { result[at] >= (column.preferred_width else 0) })
-      and every placed in grid.cells {
-        at = placed.area.left
-        if placed.area.right == at + 1 and @columns[at].preferred_width is none {
-          result[at] >= placed.cell.need.full
-        }
-      }
-  }
-
-  // It exceeds a preferred_width only to fill the table, to meet a minimum or under a span.
-  claim if succeeds and not @should_fill {
-    every at, column in @columns {
-      if column.preferred_width is some(preferred) and result[at] > preferred {
-        result[at] == column.min_width or grid.may_widen(at, result[at])
-      }
-    }
-  }
-
-  // The width that a refusal reports is more than was allowed, it's enough, and nothing less is.
-  claim if fails TooNarrow { needed, available } {
-    @max_width == available
-      and available < needed
-      and (any least: List<Size> {
-        @can_use(least, grid, pen) and pen.table_width(least) == needed
-      })
-      and every other: List<Size> {
-        if @can_use(other, grid, pen) { pen.table_width(other) >= needed }
-      }
-  }
-
-  (demands, room) = (@demands(grid, pen), @room(pen))
-  widths.negotiate(demands, fair_share.word_asks(grid, demands, room, pen.gap(), pen.ruler), room)
-}
-
-fn Table.demands(self, grid: Grid, pen: Pen) -> Demands {
-  needs = grid.column_needs()
-  var columns = List<Demand>()
-  for at, column in @columns {
-    columns.push(Demand {
-      minimum: column.min_width,
-      preferred: column.preferred_width,
-      weight: column.weight,
-      need: needs[at],
-    })
-  }
-
-  Demands { columns, spans: grid.span_demands(pen.gap()) }
-}
-
-fn Table.room(self, pen: Pen) -> Room {
-  Room {
-    available: @max_width,
-    borders: pen.borders_width(@columns.size),
-    should_fill: @should_fill,
   }
 }
