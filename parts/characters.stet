@@ -1,5 +1,6 @@
 // Splits a line into the characters that a person sees, and measures them.
 import unicode
+import ./breaks { BreakFinder, is_breaking_space }
 
 // A number of terminal columns that comes from the user. The limit keeps sums of them from
 // overflowing, and a single line of that width would take 4 GB.
@@ -22,6 +23,13 @@ pub data Character {
   width: Size,
   is_space: Bool,
   starts_word: Bool,  // A line may break before it, even with no space there.
+}
+
+// Unicode makes a few vowel signs, as in Burmese, graphemes of their own.
+fn is_vowel_sign(c: Char) -> Bool { Int(c) > 127 and unicode.category(c) is :spacing_mark }
+
+fn Character.with_vowel_sign(self, end: Size, sign_width: Width) -> Character {
+  Character { ..self, end, width: @width + sign_width, is_space: false }
 }
 
 // A measure, with its answers for printable ASCII worked out beforehand.
@@ -96,8 +104,8 @@ pub fn Ruler.characters(self, line: Str) -> List<Character> {
 
   claim if succeeds { @has_width(line.bytes, result.sum(each => each.width)) }
 
-  var characters = List<Character>(), start = 0, previous = ' '
-  var is_after_letter = false  // A Chinese or Japanese one, with any punctuation that trails it.
+  // The finder follows along, since a pass of its own makes long lines about a fifth slower.
+  var characters = List<Character>(), start = 0, finder = BreakFinder()
   characters.reserve(line.size)
   for grapheme in unicode.graphemes(line) {
     invariant start <= line.size and _rest.rest == line.bytes[start..]
@@ -106,21 +114,15 @@ pub fn Ruler.characters(self, line: Str) -> List<Character> {
     end = start + grapheme.size
     width = @grapheme_width(grapheme)
     first = first_char(grapheme)
-
-    // Unicode makes a few vowel signs, as in Burmese, graphemes of their own.
-    if is_spacing_mark(first) and edit characters.last() is some(base) {
-      base = Character { ..base, end, width: base.width + width, is_space: false }
+    if is_vowel_sign(first) and edit characters.last() is some(base) {
+      base = base.with_vowel_sign(end, width)
+      finder.pass_vowel_sign(first)
     } else {
       is_space = grapheme.size == first.utf8_size() and is_breaking_space(first)
-      starts_word = is_word_boundary(previous, first)
-        or (is_after_letter and can_lead(first))
-        or is_droppable_indent(characters)
-      characters.push(Character { start, end, width, is_space, starts_word })
-      is_after_letter = is_chinese_or_japanese(first) or (is_after_letter and can_trail(first))
+      characters.push(Character { start, end, width, is_space, starts_word: finder.pass(first) })
     }
 
     start = end
-    previous = first
   }
 
   // The library doesn't claim this, so it's checked.
@@ -139,54 +141,6 @@ pub fn total_width(characters: [Character]) -> Size { characters.sum(each => eac
 pub fn first_char(grapheme: Str) -> Char {
   var rest = grapheme
   rest.next_char() else panic("a grapheme isn't empty")
-}
-
-// Whitespace that a line may break at, which leaves out the no-break spaces.
-pub fn is_breaking_space(c: Char) -> Bool {
-  c.is_space() and c is not '\u{a0}' | '\u{2007}' | '\u{202f}'
-}
-
-fn is_spacing_mark(c: Char) -> Bool { Int(c) > 127 and unicode.category(c) is :spacing_mark }
-
-// Whether a line may break after its first characters, because they're a lone space. Wrapping can
-// already drop more than one.
-fn is_droppable_indent(before: [Character]) -> Bool { before.size == 1 and before[0].is_space }
-
-// Chinese and Japanese have no spaces, and break between any two letters, but not so as to strand a
-// bracket or a full stop.
-fn is_word_boundary(before: Char, after: Char) -> Bool {
-  if Int(before) < 128 and Int(after) < 128 { return false }
-  if before == '\u{200b}' { return true }  // This is the zero-width space.
-
-  if is_opening(before) or (before.is_space() and not is_breaking_space(before)) { return false }
-  is_wide_opening = is_opening(after) and unicode.char_width(after) == 2
-  is_wide_opening or is_chinese_or_japanese(after)
-}
-
-fn is_chinese_or_japanese(c: Char) -> Bool {
-  Int(c) > 127 and unicode.script(c) is :han | :hiragana | :katakana
-}
-
-// Whether this stays with a Chinese or Japanese letter before it, and lets a line break after it.
-fn can_trail(c: Char) -> Bool {
-  is_long_vowel(c)
-    or c is '。' | '、' | '，' | '：' | '；' | '！' | '？' | ':'
-    or unicode.category(c) is :close_punctuation | :final_punctuation
-}
-
-// Whether this begins a word or a number, when it comes after a Chinese or Japanese letter.
-fn can_lead(c: Char) -> Bool {
-  (unicode.is_letter(c) and not is_long_vowel(c))
-    or unicode.category(c) is :decimal_number | :currency_symbol
-    or is_opening(c)
-    or c is '+' | '-' | '−' | '▲' | '△'
-}
-
-// Unicode calls this mark a letter, and gives it no script. The second is its half-width form.
-fn is_long_vowel(c: Char) -> Bool { c is 'ー' | 'ｰ' }
-
-fn is_opening(c: Char) -> Bool {
-  unicode.category(c) is :open_punctuation | :initial_punctuation
 }
 
 // Joining two texts adds their widths.

@@ -1,6 +1,6 @@
 // Turns a cell's text into lines that can't disturb the table around them.
 import unicode
-import ./characters { first_char, is_breaking_space }
+import ./breaks { is_breaking_space }
 
 const tab = "    "
 

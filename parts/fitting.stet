@@ -23,7 +23,10 @@ spec fn only_spaces(characters: [Character], start: Int, end: Int) -> Bool {
 
 // Whether a line that ends before this character would cut a word.
 spec fn is_inside_word(characters: [Character], at: Int) -> Bool {
-  0 < at < characters.size and not characters[at].is_space and not characters[at].starts_word
+  0 < at < characters.size
+    and not characters[at - 1].is_space
+    and not characters[at].is_space
+    and not characters[at].starts_word
 }
 
 // Whether the line from start to end has no place to break, and no room for one more character.
@@ -111,13 +114,15 @@ fn count_before_spaces(characters: [Character]) -> Size {
 // Returns how many characters the next line uses up. It ends between words if it can.
 fn next_break(characters: [Character], width: Size) -> Size {
   claim result <= characters.size and width_of(characters[..result]) <= width
-  claim result > 0 or characters.size == 0 or characters[0].width > width
+  claim result > 0 or characters.size == 0 or characters[0].is_space or characters[0].width > width
   claim if is_inside_word(characters, result) { must_cut(characters, 0, result, width) }
 
   fitting = count_fitting(characters, width)
   if fitting == characters.size { return fitting }
-  before_break = characters[1..fitting + 1].find_last_where(can_break_before) else return fitting
-  before_break + 1
+  if characters[1..fitting + 1].find_last_where(can_break_before) is some(at) { return at + 1 }
+
+  // The first word doesn't fit. It's cut only once it has lost any indentation.
+  if characters[0].is_space { 0 } else { fitting }
 }
 
 fn wrap_runs(characters: [Character], width: Size) -> List<Run> {

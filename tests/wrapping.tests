@@ -33,6 +33,11 @@ test "a no-break space holds a number to the letter before it" {
   expect wrapped("合計\u{a0}1,200", 8) == ["合", "計\u{a0}1,200"]
 }
 
+test "an opening bracket that carries a vowel sign no longer holds on to the next letter" {
+  expect wrapped("a (日", 4) == ["a", "(日"]
+  expect wrapped("a (\u{102c}日", 5) == ["a (\u{102c}", "日"]
+}
+
 test "columns get the width that keeps such numbers whole, but their minimums ignore them" {
   sheet = titled(["", ""])
   rows: List<Texts> = [["振込手数料1,200,000円", "請求書INV20270106を送付"]]
