@@ -120,23 +120,8 @@ pub fn Typesetter.fit(self, edit cell: Cell, width: Size) {
 
   claim if succeeds and (old cell).is_measured(@ruler) { cell.is_measured(@ruler) }
 
-  // A line that fits is never cut, whatever happens to the others.
-  claim if succeeds {
-    every line in old cell.lines { line.width > width or cell.lines.has(line) }
-  }
-
-  // Truncation keeps each line in its place, and shows the ellipsis on each that it changes.
-  claim if succeeds and cell.overflow is :truncate {
-    cell.lines.size == old cell.lines.size and every at, line in old cell.lines {
-      if line.width <= width {
-        cell.lines[at] == line
-      } else {
-        cell.lines[at].text.ends_with(@ellipsis.text)
-      }
-    }
-  }
-
-  // Nothing that wrapping or truncating returns is left out of the cell, or put out of order.
+  // A line that fits is never cut, and nothing that wrapping or truncating returns is left out of
+  // the cell or put out of order.
   claim if succeeds { @is_fitted(old cell.lines, cell.lines, cell.overflow, width) }
 
   if cell.lines.all(line => line.width <= width) { return }
