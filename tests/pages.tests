@@ -1,42 +1,21 @@
 // Examples of tables in pages.
 import texttable {
-  BadMeasure, BadSpan, Column, Keep, NoRoomForLabel, Page, RowRange, Span, Table, TooNarrow,
-  TooShort,
+  BadMeasure, BadSpan, Keep, NoRoomForLabel, Page, RowRange, Table, TooNarrow, TooShort,
 }
+import ./sheets { Row, keep_of, one, over, row_of, sheet_of }
 
-// `span` is the first column's.
-data Entry {
-  texts: List<Text>,
-  span: Span = Span {},
-  is_ruled: Bool = false,
-  keep: Keep = :neither,
-}
-
-fn text_at(entry: Entry, at: Size) -> Text { entry.texts[at] }
-fn span_of(entry: Entry) -> Span { entry.span }
-fn is_ruled(entry: Entry) -> Bool { entry.is_ruled }
-fn keep_of(entry: Entry) -> Keep { entry.keep }
-
-fn sheet_of(titles: [Str]) -> Table<Entry> {
-  var columns =
-    List.filled_by(titles.size, at => Column<Entry> { title: titles[at], text: text_at(_, at) })
-
-  columns[0].span = span_of
-  Table { columns, has_rule_above: is_ruled }
-}
-
-fn statement() -> Table<Entry> {
+fn statement() -> Table<Row> {
   var sheet = sheet_of(["Item", "Amount"])
   sheet.columns[1].align = :decimal
   sheet
 }
 
-fn entries() -> List<Entry> {
+fn expenses() -> List<Row> {
   [
-    Entry { texts: ["Rent", "1,200.5"] },
-    Entry { texts: ["Tea", "3.75"] },
-    Entry { texts: ["Ink", "12"] },
-    Entry { texts: ["Total", "1,216.25"], is_ruled: true },
+    row_of(["Rent", "1,200.5"]),
+    row_of(["Tea", "3.75"]),
+    row_of(["Ink", "12"]),
+    Row { ..row_of(["Total", "1,216.25"]), is_ruled: true },
   ]
 }
 
@@ -50,12 +29,12 @@ fn ranges(pages: [Page]) -> List<(Int, Int)> {
 fn lines_of(pages: [Page]) -> List<List<Text>> { pages.map(page => page.lines) }
 
 test "a table that fits is one page, of its unpaged lines" {
-  expect statement().render_pages(entries(), each(9, 10, Int.max_value()))
-    == [Page { lines: statement().render(entries()), rows: RowRange { first: 0, last: 3 } }]
+  expect statement().render_pages(expenses(), each(9, 10, Int.max_value()))
+    == [Page { lines: statement().render(expenses()), rows: RowRange { first: 0, last: 3 } }]
 }
 
 test "each page has the frame and the header, and a row that starts one loses its rule" {
-  pages = statement().render_pages(entries(), each(7, 8))
+  pages = statement().render_pages(expenses(), each(7, 8))
   expect ranges(pages) == [(0, 2), (3, 3)]
   expect pages[0].lines == [
     "┌───────┬──────────┐",
@@ -78,7 +57,7 @@ test "each page has the frame and the header, and a row that starts one loses it
 
 test "a total takes the row before it to its page, if the two fit on one" {
   sheet = Table { ..statement(), keep_with: keep_of }
-  var rows = entries()
+  var rows = expenses()
   rows[3].keep = each(:previous, :both)
   expect ranges(sheet.render_pages(rows, 6)) == [(0, 1), (2, 2), (3, 3)]
   pages = sheet.render_pages(rows, 7)
@@ -105,10 +84,8 @@ const rent_and_tea: List<Text> = [
 ]
 
 test "a heading goes to the next row's page, where the header's rule suits it" {
-  rows = entries()[..2] + [
-    Entry { texts: ["Office"], span: Span { columns: 2 }, keep: :next },
-    Entry { texts: ["Ink\nblack", "12"] },
-  ]
+  rows = expenses()[..2]
+    + [Row { entries: [over(1, 2, "Office"), none], keep: :next }, row_of(["Ink\nblack", "12"])]
 
   pages = Table { ..statement(), keep_with: keep_of }.render_pages(rows, 7)
   expect ranges(pages) == [(0, 1), (2, 3)]
@@ -126,23 +103,23 @@ test "a heading goes to the next row's page, where the header's rule suits it" {
 
 test "a heading has a page to itself if the row that it's kept with fills one" {
   sheet = Table { ..sheet_of([""]), border: :blank, keep_with: keep_of }
-  rows = [Entry { texts: ["a"] }, Entry { texts: ["H"], keep: :next }, Entry { texts: ["1\n2\n3"] }]
+  rows = [row_of(["a"]), Row { ..row_of(["H"]), keep: :next }, row_of(["1\n2\n3"])]
   expect ranges(sheet.render_pages(rows, 3)) == [(0, 0), (1, 1), (2, 2)]
   expect ranges(sheet.render_pages(rows, 4)) == [(0, 0), (1, 2)]
 }
 
 test "a span is split before rows that are kept together are" {
   sheet = Table { ..sheet_of(["", ""]), border: :blank, keep_with: keep_of }
-  var rows = List.filled(5, Entry { texts: ["a", "b"] })
+  var rows = List.filled(5, row_of(["a", "b"]))
   rows[1].keep = :next
-  rows[2].span = Span { rows: 3 }
+  rows[2].entries[0] = over(3, 1, "a")
   expect ranges(sheet.render_pages(rows, 4)) == [(0, 0), (1, 4)]
   expect ranges(sheet.render_pages(rows, 3)) == [(0, 0), (1, 3), (4, 4)]
   expect sheet.render_pages(rows, 0) fails TooShort { needed: 1, available: 0 }
 }
 
 test "keeping with a row that doesn't exist means nothing" {
-  var rows = entries()
+  var rows = expenses()
   rows[0].keep = :previous
   rows[3].keep = :next
   height = each(5..10)
@@ -150,17 +127,17 @@ test "keeping with a row that doesn't exist means nothing" {
     == statement().render_pages(rows, height)
 }
 
-fn never_asked(_entry: Entry) -> Keep { panic("an unpaged table asked what to keep") }
+fn never_asked(_row: Row) -> Keep { panic("an unpaged table asked what to keep") }
 
 test "an unpaged table ignores what's kept together" {
-  expect Table { ..statement(), keep_with: never_asked }.render(entries())
-    == statement().render(entries())
+  expect Table { ..statement(), keep_with: never_asked }.render(expenses())
+    == statement().render(expenses())
 }
 
 fn span_over_rule(text: Str, height: Int) -> List<Page> {
   rows = [
-    Entry { texts: [text, "x"], span: Span { rows: 2 } },
-    Entry { texts: ["", "y"], is_ruled: true },
+    Row { entries: [over(2, 1, text), one("x")] },
+    Row { entries: [none, one("y")], is_ruled: true },
   ]
 
   sheet_of(["", ""]).render_pages(rows, height)
@@ -186,7 +163,7 @@ test "a rule's line is left out if the span has ended, or has an empty line ther
 
 test "a row that's taller than a page starts one, and goes on where it left off" {
   sheet = Table { ..sheet_of(["T"]), border: :plain }
-  rows = ["a", "b\nc\nd\ne", "f"].map(text => Entry { texts: [text] })
+  rows = ["a", "b\nc\nd\ne", "f"].map(text => row_of([text]))
   pages = sheet.render_pages(rows, 5)
   expect ranges(pages) == [(0, 0), (1, 1), (1, 2)]
   expect lines_of(pages) == [["T", "-", "a"], ["T", "-", "b", "c", "d"], ["T", "-", "e", "f"]]
@@ -194,15 +171,18 @@ test "a row that's taller than a page starts one, and goes on where it left off"
 }
 
 test "a page needs room for the frame, the header and one line of a row" {
-  expect ranges(statement().render_pages(entries(), 5)) == [(0, 0), (1, 1), (2, 2), (3, 3)]
+  expect ranges(statement().render_pages(expenses(), 5)) == [(0, 0), (1, 1), (2, 2), (3, 3)]
   height = each(4, 0, -1, Int.min_value())
-  expect statement().render_pages(entries(), height) fails TooShort { needed: 5, available: height }
+  expect statement().render_pages(expenses(), height) fails TooShort {
+    needed: 5,
+    available: height,
+  }
 }
 
 test "a group with no titles leaves an empty row in the header, which a page has to hold" {
   var sheet = sheet_of(["", ""])
   for edit column in sheet.columns { column.group = "Q1" }
-  rows = [Entry { texts: ["a", "b"] }]
+  rows = [row_of(["a", "b"])]
   expect sheet.render_pages(rows, 6) fails TooShort { needed: 7, available: 6 }
   expect sheet.render(rows) == [
     "┌───────┐",
@@ -218,22 +198,21 @@ test "a group with no titles leaves an empty row in the header, which a page has
 fn too_wide(_character: Str) -> Int { 2 }
 
 test "the other failures come before a height's" {
-  expect Table { ..statement(), max_width: 10 }.render_pages(entries(), 4) fails TooNarrow {
+  expect Table { ..statement(), max_width: 10 }.render_pages(expenses(), 4) fails TooNarrow {
     needed: 16,
     available: 10,
   }
 
-  expect Table { ..statement(), measure: too_wide }.render_pages(entries(), 4) fails BadMeasure {
+  expect Table { ..statement(), measure: too_wide }.render_pages(expenses(), 4) fails BadMeasure {
     character: " ",
     width: 2,
   }
 
-  expect statement()
-    .render_pages([Entry { texts: ["a", "1"], span: Span { rows: 2 } }], 4) fails BadSpan {
-      row: 0,
-      column: 0,
-      problem: :past_edge,
-    }
+  expect statement().render_pages([Row { entries: [over(2, 1, "a"), one("1")] }], 4) fails BadSpan {
+    row: 0,
+    column: 0,
+    problem: :past_edge,
+  }
 }
 
 test "a header with no rows is one page, which needs just its own height" {
@@ -246,16 +225,16 @@ test "a header with no rows is one page, which needs just its own height" {
 test "a table with no lines has no pages, at any height" {
   height = each(-1, 0, 9)
   expect sheet_of(["", ""]).render_pages([], height) == []
-  expect Table<Entry> { columns: [] }.render_pages(entries(), height) == []
+  expect Table<Row> { columns: [] }.render_pages(expenses(), height) == []
 }
 
 fn page_of(number: Int, count: Int) -> Text { "Page {number} of {count}" }
 fn in_japanese(number: Int, count: Int) -> Text { "{number}/{count}ページ" }
-fn numbered() -> Table<Entry> { Table { ..statement(), page_label: page_of } }
+fn numbered() -> Table<Row> { Table { ..statement(), page_label: page_of } }
 fn labels_of(pages: [Page]) -> List<Text> { pages.map(page => page.lines[page.lines.size - 1]) }
 
 test "a label comes straight below each page's frame, and ends at its right edge" {
-  pages = numbered().render_pages(entries(), each(8, 9))
+  pages = numbered().render_pages(expenses(), each(8, 9))
   expect ranges(pages) == [(0, 2), (3, 3)]
   expect pages[0].lines == [
     "┌───────┬──────────┐",
@@ -279,23 +258,23 @@ test "a label comes straight below each page's frame, and ends at its right edge
 }
 
 test "a table that fits with its label is one page" {
-  lines = statement().render(entries())
+  lines = statement().render(expenses())
   expect lines.size == 9
-  expect lines_of(numbered().render_pages(entries(), each(10, Int.max_value())))
+  expect lines_of(numbered().render_pages(expenses(), each(10, Int.max_value())))
     == [lines + ["         Page 1 of 1"]]
 }
 
 fn never_made(_number: Int, _count: Int) -> Text { panic("a label was made for no page") }
 
 test "an unpaged table ignores its label" {
-  lines = statement().render(entries())
-  expect numbered().render(entries()) == lines
-  expect Table { ..statement(), page_label: never_made }.render(entries()) == lines
+  lines = statement().render(expenses())
+  expect numbered().render(expenses()) == lines
+  expect Table { ..statement(), page_label: never_made }.render(expenses()) == lines
 }
 
 test "labels count the pages that keeping rows together makes" {
   sheet = Table { ..numbered(), keep_with: keep_of }
-  var rows = entries()
+  var rows = expenses()
   rows[3].keep = :previous
   expect ranges(sheet.render_pages(rows, 8)) == [(0, 1), (2, 3)]
   pages = sheet.render_pages(rows, 7)
@@ -305,9 +284,9 @@ test "labels count the pages that keeping rows together makes" {
 }
 
 test "a page with a label needs one more line" {
-  expect numbered().render_pages(entries(), 6).map(page => page.lines.size) == [6, 6, 6, 6]
+  expect numbered().render_pages(expenses(), 6).map(page => page.lines.size) == [6, 6, 6, 6]
   height = each(5, 0, -1, Int.min_value())
-  expect numbered().render_pages(entries(), height) fails TooShort { needed: 6, available: height }
+  expect numbered().render_pages(expenses(), height) fails TooShort { needed: 6, available: height }
 }
 
 test "a header with no rows has a label, and a table with no lines still has no pages" {
@@ -317,7 +296,7 @@ test "a header with no rows has a label, and a table with no lines still has no 
   expect Table { ..sheet_of(["", ""]), page_label: never_made }.render_pages([], 0) == []
 }
 
-fn year_of_rent() -> List<Entry> { List.filled(12, Entry { texts: ["Rent", "1,200.5"] }) }
+fn year_of_rent() -> List<Row> { List.filled(12, row_of(["Rent", "1,200.5"])) }
 
 test "with no frame a label comes below the last row, and grows to the left" {
   pages = Table { ..numbered(), border: :plain }.render_pages(year_of_rent(), 4)
@@ -330,8 +309,8 @@ fn code_points(character: Str) -> Int { character.char_count() }
 
 test "a label is measured as its table is" {
   sheet = Table { ..statement(), page_label: in_japanese }
-  expect labels_of(sheet.render_pages(entries(), 8))[0] == " ".repeat(11) + "1/2ページ"
-  pages = Table { ..sheet, measure: code_points }.render_pages(entries(), 8)
+  expect labels_of(sheet.render_pages(expenses(), 8))[0] == " ".repeat(11) + "1/2ページ"
+  pages = Table { ..sheet, measure: code_points }.render_pages(expenses(), 8)
   expect labels_of(pages)[0] == " ".repeat(14) + "1/2ページ"
 }
 
@@ -340,7 +319,7 @@ fn see_over(number: Int, count: Int) -> Text {
 }
 
 test "a label has one line, even if it has a line break or is empty" {
-  pages = Table { ..statement(), page_label: see_over }.render_pages(entries(), 8)
+  pages = Table { ..statement(), page_label: see_over }.render_pages(expenses(), 8)
   expect pages.map(page => page.lines.size) == [8, 6]
   expect labels_of(pages) == [" ".repeat(12) + "see over", " ".repeat(20)]
 }
@@ -352,7 +331,7 @@ test "a label that's wider than its table is refused, though earlier ones fit" {
 
 test "a label is refused after a height, and the width that it needs works" {
   var sheet = Table { ..sheet_of(["T"]), border: :plain, ellipsis: :dots, page_label: page_of }
-  rows = [Entry { texts: ["a"] }]
+  rows = [row_of(["a"])]
   expect sheet.render_pages(rows, 3) fails TooShort { needed: 4, available: 3 }
   expect sheet.render_pages(rows, 4) fails NoRoomForLabel { needed: 11, available: 1 }
   sheet.columns[0].min_width = 11
@@ -374,17 +353,17 @@ test "a measure that fails only on a label is reported after a height that's too
     page_label: in_japanese,
   }
 
-  expect sheet.render_pages(entries(), 5) fails TooShort { needed: 6, available: 5 }
-  expect sheet.render_pages(entries(), 6) fails BadMeasure { character: "ペ", width: -1 }
+  expect sheet.render_pages(expenses(), 5) fails TooShort { needed: 6, available: 5 }
+  expect sheet.render_pages(expenses(), 6) fails BadMeasure { character: "ペ", width: -1 }
 }
 
-fn amounts(take label: fn(Int, Int) -> Text) -> Table<Entry> {
+fn amounts(take label: fn(Int, Int) -> Text) -> Table<Row> {
   var sheet = Table { ..sheet_of(["Amount"]), page_label: label }
   sheet.columns[0].align = :decimal
   sheet
 }
 
-fn payments(count: Size) -> List<Entry> { List.filled(count, Entry { texts: ["1,200.50"] }) }
+fn payments(count: Size) -> List<Row> { List.filled(count, row_of(["1,200.50"])) }
 
 test "pages are refused if any label is wider than the table, and the widest is reported" {
   var sheet = amounts(page_of)

@@ -3,7 +3,8 @@
 import texttable { Keep, NoRoomForLabel, Page, RowRange, Table, TooShort }
 import ./model
 import ./reading { Between, Seen }
-import ./samples { Cell, Piece, Row, Sample, Several, text_of }
+import ./samples { Cell, Piece, Sample, Several, text_of }
+import ./sheets { keep_of }
 
 // A sample, and all that can be read from its unpaged lines. Its rows count the header's.
 data Unpaged {
@@ -21,8 +22,6 @@ fn Unpaged.new(sample: Sample, keeps: [Keep; 5], spare: Several?) -> Unpaged {
   seen = reading.read_back(sample, max_width)
   Unpaged { sample, keeps, max_width, beside: reading.rows_beside(sample, lines), lines, seen }
 }
-
-fn keep_of(row: Row) -> Keep { row.keep }
 
 fn Unpaged.render_pages(self, height: Int, label: List<Piece>? = none) -> List<Page> {
   var rows = @sample.rows()

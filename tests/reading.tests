@@ -1,7 +1,8 @@
 // Reads a generated table back from its lines, in any border style, and checks all that isn't text.
 import texttable { Border, Span }
 import unicode
-import ./samples { Cell, Entry, Measure, Row, Sample, character_width, marker }
+import ./samples { Cell, Measure, Sample, character_width, marker }
+import ./sheets { Entry, Row }
 
 // The horizontal stroke, and then each glyph with the arms that `shapes` has in its position.
 table glyphs(border: Border) -> Str {

@@ -1,6 +1,7 @@
 // Generated tables, made of the text and the measures that are likeliest to break one.
-import texttable { Align, Border, Column, Ellipsis, Keep, Overflow, Span, Table, TooNarrow }
+import texttable { Align, Border, Ellipsis, Overflow, Span, Table, TooNarrow }
 import unicode
+import ./sheets { Entry, Row, sheet_of }
 
 // `shown` is what a reader should see of a piece, apart from whitespace.
 pub table Piece | text: Str         | shown: Str {
@@ -108,20 +109,7 @@ pub data Cell {
   overflow: Overflow,
 }
 
-pub data Entry { text: Text, span: Span }
-
-// A place that a span covers has no entry.
-pub data Row { entries: List<Entry?>, is_ruled: Bool, keep: Keep = :neither }
-
 pub fn text_of(pieces: [Piece]) -> Text { pieces.map(piece => piece.text).join("") }
-
-fn entry_at(row: Row, at: Size) -> Entry {
-  row.entries[at] else panic("a covered place was asked for")
-}
-
-fn text_at(row: Row, at: Size) -> Text { entry_at(row, at).text }
-fn span_at(row: Row, at: Size) -> Span { entry_at(row, at).span }
-fn is_ruled(row: Row) -> Bool { row.is_ruled }
 
 pub fn Sample.header_rows(self) -> Size { Int(@header) }
 
@@ -228,9 +216,9 @@ pub fn Sample.rows(self) -> List<Row> {
 }
 
 pub fn Sample.sheet(self, max_width: Int?) -> Table<Row> {
-  var columns = List.filled_by(4, at => Column<Row> { text: text_at(_, at), span: span_at(_, at) })
+  var sheet = sheet_of(List.filled(4, ""))
   for at, setting in @settings {
-    edit column = columns[@column(at)]
+    edit column = sheet.columns[@column(at)]
     column.align = setting.align
     column.overflow = setting.overflow
     column.min_width = setting.minimum
@@ -240,16 +228,15 @@ pub fn Sample.sheet(self, max_width: Int?) -> Table<Row> {
     if @header is :groups { column.group = text_of(setting.group.pieces) }
   }
 
-  if @header is not :bare { columns[@gutter()].title = marker }
-  if @header is :groups { columns[@gutter()].group = marker }
+  if @header is not :bare { sheet.columns[@gutter()].title = marker }
+  if @header is :groups { sheet.columns[@gutter()].group = marker }
   Table {
-    columns,
+    ..sheet,
     max_width,
     should_fill: @should_fill,
     border: @border,
     padding: @padding,
     ellipsis: @ellipsis,
-    has_rule_above: is_ruled,
     measure: character_width(_, @measure),
   }
 }

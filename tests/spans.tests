@@ -1,40 +1,18 @@
-import texttable { BadSpan, Column, Span, Table, TooNarrow }
+// Cells that span rows and columns, and the groups above titles.
+import texttable { BadSpan, Span, Table, TooNarrow }
+import ./sheets { Entry, Row, one, over, row_of, sheet_of }
 
-data Entry { text: Text, span: Span = Span {} }
-type Entries = List<Entry>
+fn every_row(_row: Row) -> Bool { true }
 
-// A covered place has no entry to return, so asking for one fails the test.
-fn entry_at(row: Entries, at: Size) -> Entry {
-  expect row[at] != covered()
-  row[at]
-}
-
-fn text_at(row: Entries, at: Size) -> Text { entry_at(row, at).text }
-fn span_at(row: Entries, at: Size) -> Span { entry_at(row, at).span }
-fn every_row(_row: Entries) -> Bool { true }
-
-fn one(text: Str) -> Entry { Entry { text } }
-fn covered() -> Entry { one("covered") }
-
-fn over(rows: Int, columns: Int, text: Str) -> Entry {
-  Entry { text, span: Span { rows, columns } }
-}
-
-fn ruled(column_count: Size) -> Table<Entries> {
-  Table {
-    columns: List.filled_by(column_count, at => Column {
-      text: text_at(_, at),
-      span: span_at(_, at),
-    }),
-    has_rule_above: every_row,
-  }
+fn ruled(column_count: Size) -> Table<Row> {
+  Table { ..sheet_of(List.filled(column_count, "")), has_rule_above: every_row }
 }
 
 test "borders go around spans" {
-  rows: List<Entries> = [
-    [over(1, 2, "north"), covered(), over(2, 1, "e\nas\nt")],
-    [over(2, 1, "w"), one("x"), covered()],
-    [covered(), over(1, 2, "south"), covered()],
+  rows = [
+    Row { entries: [over(1, 2, "north"), none, over(2, 1, "e\nas\nt")] },
+    Row { entries: [over(2, 1, "w"), one("x"), none] },
+    Row { entries: [none, over(1, 2, "south"), none] },
   ]
 
   expect ruled(3).render(rows) == [
@@ -49,10 +27,10 @@ test "borders go around spans" {
 }
 
 test "a block wraps across its columns, and its last row grows to hold it" {
-  rows: List<Entries> = [
-    [over(2, 2, "one two three four five six"), covered(), one("a")],
-    [covered(), covered(), one("b")],
-    [one("c"), one("d"), one("e")],
+  rows = [
+    Row { entries: [over(2, 2, "one two three four five six"), none, one("a")] },
+    Row { entries: [none, none, one("b")] },
+    row_of(["c", "d", "e"]),
   ]
 
   expect Table { ..ruled(3), max_width: 15 }.render(rows) == [
@@ -70,19 +48,19 @@ test "a block wraps across its columns, and its last row grows to hold it" {
 
 test "a span can have an alignment of its own" {
   heading = Entry { text: "x", span: Span { columns: 2, align: :center } }
-  lines = ruled(2).render([[heading, covered()], [one("a"), one("b")]])
+  lines = ruled(2).render([Row { entries: [heading, none] }, row_of(["a", "b"])])
   expect lines[1..4] == ["│   x   │", "├───┬───┤", "│ a │ b │"]
 }
 
 test "a span's minimum counts the gaps that it covers" {
-  rows: List<Entries> = [[over(1, 2, "日本"), covered()]]
+  rows = [Row { entries: [over(1, 2, "日本"), none] }]
   sheet = Table { ..ruled(2), padding: 0, max_width: 3 }
   expect sheet.render(rows) fails TooNarrow { needed: 4, available: 3 }
   expect Table { ..sheet, max_width: 4 }.render(rows) == ["┌──┐", "│日│", "│本│", "└──┘"]
 }
 
 test "a span of three columns can use both of the gaps between them" {
-  rows: List<Entries> = [[over(1, 3, "日本"), covered(), covered()]]
+  rows = [Row { entries: [over(1, 3, "日本"), none, none] }]
   sheet = Table { ..ruled(3), padding: 0, max_width: 3 }
   expect sheet.render(rows) fails TooNarrow { needed: 4, available: 3 }
   expect Table { ..sheet, max_width: 4 }.render(rows) == ["┌──┐", "│日│", "│本│", "└──┘"]
@@ -91,7 +69,7 @@ test "a span of three columns can use both of the gaps between them" {
 fn with_last(entry: Entry) -> List<Text> {
   var sheet = ruled(2)
   sheet.columns[0].title = "Rows are counted without the header"
-  sheet.render([[one("a"), one("b")], [one("c"), entry]])
+  sheet.render([row_of(["a", "b"]), Row { entries: [one("c"), entry] }])
 }
 
 test "a span that covers nothing, or leaves the table, is refused" {
@@ -104,7 +82,7 @@ test "a span that covers nothing, or leaves the table, is refused" {
 }
 
 test "a span that runs into another is refused" {
-  rows: List<Entries> = [[one("a"), over(2, 1, "b")], [over(1, 2, "c"), covered()]]
+  rows = [Row { entries: [one("a"), over(2, 1, "b")] }, Row { entries: [over(1, 2, "c"), none] }]
   expect ruled(2).render(rows) fails BadSpan { row: 1, column: 0, problem: :overlap }
 }
 
@@ -146,7 +124,10 @@ test "a table is refused just when a span is bad, and the first such span is nam
   }
 
   sheet.columns[0].title = title
-  rows = reaches.map(places => places.map(reach => over(reach?.0 else 1, reach?.1 else 1, "a")))
+  rows = reaches.map(places => Row {
+    entries: places.map(reach => some(over(reach?.0 else 1, reach?.1 else 1, "a"))),
+  })
+
   if first_bad_span(reaches) is some(bad) {
     expect sheet.render(rows) fails BadSpan {
       row: bad.row,
@@ -161,7 +142,7 @@ test "a table is refused just when a span is bad, and the first such span is nam
 test "a span's words come before a neighbor's preference, and no more than its words" {
   var sheet = Table { ..ruled(3), border: :ascii, max_width: 25 }
   sheet.columns[2].weight = 100
-  rows: List<Entries> = [[over(1, 2, "accounting fees"), covered(), one("a b c d e f g h")]]
+  rows = [Row { entries: [over(1, 2, "accounting fees"), none, one("a b c d e f g h")] }]
   expect sheet.render(rows)[1..3] == ["| accounting | a b c d  |", "| fees       | e f g h  |"]
 }
 
@@ -172,7 +153,7 @@ test "neighboring columns in one group share a heading" {
     sheet.columns[at].group = group
   }
 
-  expect sheet.render([[one("a"), one("b"), one("c"), one("d"), one("e")]]) == [
+  expect sheet.render([row_of(["a", "b", "c", "d", "e"])]) == [
     "┌───┬───────┬─────┬─────┐",
     "│ 0 │  Old  │ New │ Old │",
     "│   ├───┬───┼─────┼─────┤",
@@ -185,9 +166,9 @@ test "neighboring columns in one group share a heading" {
 
 test "spans that share only some columns keep their words whole if there's room" {
   sheet = Table { ..ruled(3), has_rule_above: none }
-  rows: List<Entries> = [
-    [over(1, 2, "Reconciliation"), covered(), one("x")],
-    [one("y"), over(1, 2, "Administration"), covered()],
+  rows = [
+    Row { entries: [over(1, 2, "Reconciliation"), none, one("x")] },
+    Row { entries: [one("y"), over(1, 2, "Administration"), none] },
   ]
 
   for max_width in 22..=30 {
@@ -214,9 +195,9 @@ test "a column that overlapping numbers took past its preference can stay so, to
   figure = Entry { text: "777777", span: Span { columns: 2, align: :decimal } }
   var sheet = Table { ..ruled(4), has_rule_above: none, max_width: 19 }
   sheet.columns[1].preferred_width = 0
-  rows: List<Entries> = [
-    [figure, covered(), one("a"), one("bc")],
-    [one("d"), figure, covered(), one("e")],
+  rows = [
+    Row { entries: [figure, none, one("a"), one("bc")] },
+    Row { entries: [one("d"), figure, none, one("e")] },
   ]
 
   expect sheet.render(rows)[1..3] == ["│ 777777 │ a │ bc │", "│ d │ 777777 │ e  │"]

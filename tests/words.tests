@@ -1,8 +1,9 @@
 // Checks the width that's given to keep words whole, on generated tables of known words, at every
 // max_width that matters. The model is written from NOTES.md, and shares no code with the program.
-import texttable { Column, Overflow, Span, Table }
+import texttable { Overflow, Span, Table }
 import ./helpers { column_widths }
 import ./samples { Few, Reach, Several }
+import ./sheets { Entry, Row, row_of, sheet_of }
 
 type Length = Int where 1 <= it <= 20
 type Indent = Int where 0 <= it <= 2
@@ -65,27 +66,28 @@ fn Sheet.new(draft: Draft) -> Sheet {
 
 fn Sheet.cells(self) -> List<Cell> { @rows.flat_map(row => row) }
 
-fn text_at(row: List<Cell>, at: Size) -> Text {
-  row.first_where(cell => cell.left == at)?.text else ""
-}
+// A place that has no cell of its own is left empty.
+fn row_with(cells: [Cell]) -> Row {
+  var row = row_of(["", "", "", ""])
+  for Cell { left, right, text, is_figure, .. } in cells {
+    span = Span { columns: right - left, align: if is_figure { :decimal } else { none } }
+    row.entries[left] = Entry { text, span }
+  }
 
-fn span_at(row: List<Cell>, at: Size) -> Span {
-  cell = row.first_where(each => each.left == at) else return Span {}
-  Span { columns: cell.right - cell.left, align: if cell.is_figure { :decimal } else { none } }
+  row
 }
 
 // This adds an empty row, which asks for no width, so that the last line shows every boundary.
 fn Sheet.render(self, max_width: Int?) -> List<Text> {
-  columns = List.filled_by(4, at => Column<List<Cell>> {
-    text: text_at(_, at),
-    span: span_at(_, at),
-    min_width: @settings[at].minimum,
-    preferred_width: @settings[at].preferred,
-    weight: @settings[at].weight,
-    overflow: @settings[at].overflow,
-  })
+  var drawn = Table { ..sheet_of(["", "", "", ""]), max_width }
+  for at, edit column in drawn.columns {
+    column.min_width = @settings[at].minimum
+    column.preferred_width = @settings[at].preferred
+    column.weight = @settings[at].weight
+    column.overflow = @settings[at].overflow
+  }
 
-  Table { columns, max_width }.render(@rows + [[]])
+  drawn.render(@rows.map(cells => row_with(cells)) + [row_with([])])
 }
 
 // Boundary `to` has to be at least this far to the right of boundary `from`.
