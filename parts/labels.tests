@@ -1,11 +1,11 @@
 import unicode
 import ./characters { Ruler }
 
-fn text_at(number: Int, _count: Int, texts: List<Text>) -> Text { texts[number - 1] }
+fn label_at(number: Int, _count: Int, texts: List<Text>) -> Text { texts[number - 1] }
 
 fn drawn(texts: List<Text>, width: Size) -> List<Text> {
   ruler = Ruler(unicode.display_width)
-  Labeler { label: text_at(_, _, texts), width, ruler }.draw(texts.size)
+  Labeler { label: label_at(_, _, texts), width, ruler }.draw(texts.size)
 }
 
 test "a label that fits is whole, and aligned right" {

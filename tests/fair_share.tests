@@ -1,6 +1,6 @@
 // Examples of the width that a word gets when it can't be whole, or only just can.
 import texttable { Span, Table }
-import ./helpers { Texts, column_widths, titled }
+import ./helpers { Texts, framed_widths, titled }
 
 const address = "https://example.com/receipts/2027/01/0f3a9c27d41b4e6a8c55e1b7.pdf"
 
@@ -20,8 +20,8 @@ test "a word that can't be whole leaves its neighbor room, and one that can be c
     "└──────────────┴───────────────────────────────────────────┘",
   ]
 
-  expect column_widths(beside_payee(address, 72)) == [12, 53]
-  expect column_widths(beside_payee(address, 73)) == [1, 65]
+  expect framed_widths(beside_payee(address, 72)) == [12, 53]
+  expect framed_widths(beside_payee(address, 73)) == [1, 65]
 }
 
 test "a word that fits only without its indentation is whole, and asks for both" {
@@ -38,10 +38,10 @@ fn beside_address(text: Str, weight: texttable.Width) -> List<Text> {
 }
 
 test "a word that can't be whole asks for its fair share, before a column of weight 0" {
-  expect column_widths(beside_address("2027-01-06", 0)) == [10, 43]
+  expect framed_widths(beside_address("2027-01-06", 0)) == [10, 43]
   expect beside_address("2027-01-06", 0).size == 4
-  expect column_widths(beside_address("a".repeat(50), 0)) == [23, 30]
-  expect column_widths(beside_address("a".repeat(50), 1)) == [27, 26]
+  expect framed_widths(beside_address("a".repeat(50), 0)) == [23, 30]
+  expect framed_widths(beside_address("a".repeat(50), 1)) == [27, 26]
 }
 
 fn two_columns(_row: Texts) -> Span { Span { columns: 2 } }

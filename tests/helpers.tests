@@ -19,6 +19,6 @@ pub fn wrapped(text: Str, width: Int) -> List<Text> {
 }
 
 // Reads the columns' widths from the last line of a table that has the default border and padding.
-pub fn column_widths(lines: [Text]) -> List<Int> {
+pub fn framed_widths(lines: [Text]) -> List<Int> {
   lines[lines.size - 1].split_text("┴").map(part => part.count("─") - 2)
 }

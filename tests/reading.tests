@@ -36,7 +36,7 @@ pub fn margin_width(sample: Sample) -> Int {
 }
 
 // Finds where the columns' text begins, by adding a row of markers, which asks for no width.
-pub fn column_widths(sample: Sample, max_width: Int?) -> List<Int> {
+pub fn marked_widths(sample: Sample, max_width: Int?) -> List<Int> {
   markers = Row {
     entries: List.filled(4, Entry { text: marker, span: Span { align: :left } }),
     is_ruled: false,
@@ -119,7 +119,7 @@ pub data Seen { cell: Cell, lines: List<Text> }
 // the row of markers has that boundary, and nothing else but rules, padding and the cells' text.
 pub fn read_back(sample: Sample, max_width: Int?) -> List<Seen> {
   output = sample.render(max_width)
-  read_lines(sample, column_widths(sample, max_width), output, rows_beside(sample, output))
+  read_lines(sample, marked_widths(sample, max_width), output, rows_beside(sample, output))
 }
 
 // Does the same for any lines of a sample, such as a page's, given the rows beside each.

@@ -36,7 +36,7 @@ test "a column that no span covers gets its preference if there's room, and neve
   natural = loose.measure.width(loose.render(none)[0])
   max_width = spare.map(more => loose.needed_width() + more)
   has_room = (max_width else natural) >= natural
-  widths = reading.column_widths(loose, max_width)
+  widths = reading.marked_widths(loose, max_width)
   for at in 0..3 {
     (column, preferred) = (loose.column(at), model.preferred_width(loose, at))
     if has_room { expect widths[column] >= preferred }
@@ -146,7 +146,7 @@ test "a line that fits is shown whole, and one that doesn't is cut only between 
 }
 
 test "a column is at least as wide as its minimum" (sample: Sample, spare: Few) {
-  widths = reading.column_widths(sample, sample.needed_width() + spare)
+  widths = reading.marked_widths(sample, sample.needed_width() + spare)
   for at, setting in sample.settings { expect widths[sample.column(at)] >= setting.minimum }
 }
 

@@ -57,7 +57,7 @@ pub fn Measure.width(self, line: Str) -> Int {
 pub type Few = Int where 0 <= it <= 3
 pub type Several = Int where 0 <= it <= 12
 pub type RowCount = Int where 0 <= it <= 5
-pub type Reach = Int where 1 <= it <= 3
+pub type SpanSize = Int where 1 <= it <= 3
 
 // With so few groups, neighbors often share one.
 pub table Group | pieces: List<Piece> {
@@ -78,7 +78,12 @@ pub data Setting {
 
 // These hold arrays and how much of each to use, since generated lists are mostly too short to
 // crowd a table.
-pub data Draft { pieces: [Piece; 12], piece_count: Several, reach: (Reach, Reach)?, align: Align? }
+pub data Draft {
+  pieces: [Piece; 12],
+  piece_count: Several,
+  reach: (SpanSize, SpanSize)?,
+  align: Align?,
+}
 
 pub type Header = bare | titles | groups
 

@@ -86,12 +86,14 @@ test "a span that runs into another is refused" {
   expect ruled(2).render(rows) fails BadSpan { row: 1, column: 0, problem: :overlap }
 }
 
+// A number of rows or columns for a span, which may be too few or too many.
+type TriedSize = Int where -1 <= it <= 4
+
 // Most places have no span, so that a bad one can come late in the table.
-type Reach = Int where -1 <= it <= 4
-type Reaches = [[(Reach, Reach)?; 4]; 4]
+type TriedSpans = [[(TriedSize, TriedSize)?; 4]; 4]
 
 // Marks off the places of each span in reading order, until one can't have them.
-fn first_bad_span(reaches: Reaches) -> BadSpan? {
+fn first_bad_span(reaches: TriedSpans) -> BadSpan? {
   var taken = Set<(Int, Int)>()
   for row, places in reaches {
     for column, reach in places {
@@ -115,10 +117,10 @@ fn first_bad_span(reaches: Reaches) -> BadSpan? {
 }
 
 test "a table is refused just when a span is bad, and the first such span is named" (
-  spans: List<(u8, Reach, Reach)>,
+  spans: List<(u8, TriedSize, TriedSize)>,
   title: Text,
 ) {
-  var reaches: Reaches = [[none; 4]; 4], sheet = ruled(4)
+  var reaches: TriedSpans = [[none; 4]; 4], sheet = ruled(4)
   for (place, down, across) in spans.first_items(3) {
     reaches[place / 4 % 4][place % 4] = (down, across)
   }

@@ -1,8 +1,8 @@
 // Checks the width that's given to keep words whole, on generated tables of known words, at every
 // max_width that matters. The model is written from NOTES.md, and shares no code with the program.
 import texttable { Overflow, Span, Table }
-import ./helpers { column_widths }
-import ./samples { Few, Reach, Several }
+import ./helpers { framed_widths }
+import ./samples { Few, SpanSize, Several }
 import ./sheets { Entry, Row, row_of, sheet_of }
 
 type Length = Int where 1 <= it <= 20
@@ -12,7 +12,7 @@ type Indent = Int where 0 <= it <= 2
 type Content = word(Length) | words(Indent, Length, Length) | figure(Several)
 
 data Setting { minimum: Few, preferred: Several?, weight: Few, overflow: Overflow }
-data Draft { settings: [Setting; 4], rows: [[(Reach, Content); 4]; 3] }
+data Draft { settings: [Setting; 4], rows: [[(SpanSize, Content); 4]; 3] }
 
 // Each word repeats a letter of its own, so that it can be found in the output.
 data Word { indent: Size, text: Text }
@@ -171,7 +171,7 @@ test "no word takes a column past its preferred_width" (draft: Draft) {
   sheet = Sheet(draft)
   least = least_width(sheet.minimums()) else panic("nothing limits it")
   for max_width in least..least + 50 {
-    for at, width in column_widths(sheet.render(max_width)) {
+    for at, width in framed_widths(sheet.render(max_width)) {
       // What a span lacks of its minimum can go to its last column.
       if sheet.cells().any(cell => cell.is_spanning_figure() and cell.right == at + 1) { continue }
 
@@ -212,7 +212,7 @@ test "a word that can't be whole gets just what it would if it could break at it
       word.breaking_past(max_width * (cell.right - cell.left) / 4)
     })
 
-    expect column_widths(sheet.render(max_width)) == column_widths(breakable.render(max_width))
+    expect framed_widths(sheet.render(max_width)) == framed_widths(breakable.render(max_width))
   }
 }
 

@@ -127,7 +127,7 @@ test "pages end where the model's do, and have the unpaged text between the righ
   extra: Several,
 ) {
   whole = Unpaged(Sample { ..sample, row_count: 5 }, keeps, spare)
-  widths = reading.column_widths(whole.sample, whole.max_width)
+  widths = reading.marked_widths(whole.sample, whole.max_width)
   for more in [0, 2, Int(extra)] {
     height = whole.least_height() + more
     (pages, bodies) = (whole.render_pages(height), whole.bodies(height))

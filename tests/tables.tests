@@ -1,3 +1,4 @@
+// Examples of unpaged tables: their borders, alignment, widths, measures and refusals.
 import texttable { BadMeasure, BadSpan, Border, Column, SpanProblem, Table, TooNarrow }
 import ./helpers { Texts, titled }
 
