@@ -57,13 +57,13 @@ pub fn truncated(line: Str, width: Int, sample: Sample) -> Text {
   kept.join("") + sample.ellipsis.mark
 }
 
-// Returns a page's label as it looks when nothing is cut.
-pub fn whole_label(pieces: [Piece]) -> Text {
+// Returns a page's label once it's cleaned.
+pub fn cleaned_label(pieces: [Piece]) -> Text {
   whole_line(pieces.map(piece => if piece is :line_feed { Piece.space } else { piece }))
 }
 
-pub fn label_line(whole: Str, width: Int, sample: Sample) -> Text {
-  " ".repeat(width - sample.measure.width(whole)) + whole
+pub fn label_line(label: Str, width: Int, sample: Sample) -> Text {
+  " ".repeat(width - sample.measure.width(label)) + label
 }
 
 // The widths of a line with a number in it, before its decimal mark and from there on.

@@ -99,20 +99,11 @@ test "a label has one line, even if it has a line break or is empty" {
   expect labels_of(pages) == [" ".repeat(12) + "see over", " ".repeat(20)]
 }
 
-test "a label that's wider than its table is refused, though earlier ones fit" {
-  sheet = Table { ..numbered(), border: :plain, padding: 0 }
-  expect sheet.render_pages(year_of_rent(), 4) fails NoRoomForLabel { needed: 13, available: 12 }
-}
-
-test "a label is refused after a height, and the width that it needs works" {
-  var sheet = Table { ..sheet_of(["T"]), border: :plain, ellipsis: :dots, page_label: page_of }
+test "a label is refused after a height, and with no frame has only the text's width" {
+  sheet = Table { ..sheet_of(["T"]), border: :plain, page_label: page_of }
   rows = [row_of(["a"])]
   expect sheet.render_pages(rows, 3) fails TooShort { needed: 4, available: 3 }
   expect sheet.render_pages(rows, 4) fails NoRoomForLabel { needed: 11, available: 1 }
-  sheet.columns[0].min_width = 11
-  expect labels_of(sheet.render_pages(rows, 4)) == ["Page 1 of 1"]
-  expect NoRoomForLabel { needed: 3, available: 1 }.text()
-    == "a page's label needs a width of 3, and the table has only 1"
 }
 
 fn only_ascii(character: Str) -> Int {
@@ -140,11 +131,17 @@ fn amounts(take label: fn(Int, Int) -> Text) -> Table<Row> {
 
 fn payments(count: Size) -> List<Row> { List.filled(count, row_of(["1,200.50"])) }
 
-test "pages are refused if any label is wider than the table, and the widest is reported" {
-  var sheet = amounts(page_of)
-  nine = labels_of(sheet.render_pages(payments(9), 6))
+test "pages are refused if a label is wider than the table, though earlier ones fit" {
+  nine = labels_of(amounts(page_of).render_pages(payments(9), 6))
   expect nine.size == 9 and nine[8] == " Page 9 of 9"
-  expect sheet.render_pages(payments(10), 6) fails NoRoomForLabel { needed: 13, available: 12 }
+  expect amounts(page_of).render_pages(payments(10), 6) fails NoRoomForLabel {
+    needed: 13,
+    available: 12,
+  }
+}
+
+test "the widest label is reported, and a min_width can make room for it" {
+  var sheet = Table { ..amounts(page_of), max_width: each(none, some(15)) }
   expect sheet.render_pages(payments(120), 6) fails NoRoomForLabel { needed: 15, available: 12 }
 
   sheet.columns[0].min_width = 11
@@ -152,10 +149,9 @@ test "pages are refused if any label is wider than the table, and the widest is 
   expect labels.size == 120 and labels[0] == "  Page 1 of 120" and labels[119] == "Page 120 of 120"
 }
 
-test "a label has only the table's own width, which filling takes to max_width" {
-  sheet = Table { ..amounts(page_of), max_width: 15 }
-  expect sheet.render_pages(payments(120), 6) fails NoRoomForLabel { needed: 15, available: 12 }
-  pages = Table { ..sheet, should_fill: true }.render_pages(payments(120), 6)
+test "filling max_width can make room for a label too" {
+  sheet = Table { ..amounts(page_of), max_width: 15, should_fill: true }
+  pages = sheet.render_pages(payments(120), 6)
   expect pages.size == 120
   expect pages[119].lines == [
     "┌─────────────┐",

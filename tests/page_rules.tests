@@ -190,7 +190,7 @@ fn expect_labels(whole: Unpaged, extra: Int, label: List<Piece>) {
 
   height = needed + extra
   bare = whole.render_pages(height - 1)
-  texts = List.filled_by(bare.size, at => model.whole_label(tallied(at + 1, bare.size, label)))
+  texts = List.filled_by(bare.size, at => model.cleaned_label(tallied(at + 1, bare.size, label)))
   widest = texts.map(text => sample.measure.width(text)).max() else panic("there are no pages")
   if width < widest {
     expect whole.render_pages(height, label) fails NoRoomForLabel {
@@ -227,14 +227,7 @@ test "the model's labels and refusals hold for tables that are about as wide as 
   keeps: [Keep; 5],
   label: List<Piece>,
 ) {
-  var narrow = Sample {
-    ..sample,
-    header: :bare,
-    border: :blank,
-    padding: 0,
-    measure: :erratic,
-    ellipsis: :dots,
-  }
+  var narrow = Sample { ..sample, header: :bare, border: :blank, padding: 0, measure: :erratic }
 
   for edit row in narrow.drafts {
     for edit draft in row { draft.piece_count = 0 }

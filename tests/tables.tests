@@ -210,6 +210,8 @@ test "each refusal says what's wrong" {
     == "the table needs a width of 19, and has only 18"
   expect "{texttable.TooShort { needed: 5, available: 4 }}"
     == "a page needs a height of 5, and has only 4"
+  expect "{texttable.NoRoomForLabel { needed: 3, available: 1 }}"
+    == "a page's label needs a width of 3, and the table has only 1"
   expect "{BadMeasure { character: "é", width: -1 }}"
     == `the measure gives "é" the unusable width -1`
   expect [SpanProblem.empty, :past_edge, :overlap].map(
