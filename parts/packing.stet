@@ -40,8 +40,7 @@ pub fn Floors.mirrored(self) -> Floors {
 
 // Returns the widths that put each boundary between columns as far left as it can be. So what a
 // span lacks goes to its last column, where it does the most for the spans that end later. If that
-// column has a ceiling, what's over goes to the one before it, and so on as far as the span's
-// first.
+// column has a ceiling, what's over goes to the one before it, and so on up to the span's first.
 pub fn Floors.pack(self, ceilings: [Size?] = []) -> List<Size> {
   claim @admit(result)
   claim every at, floor in @columns { @is_spanned(at) or result[at] == floor }
@@ -102,7 +101,7 @@ pub fn Floors.leftmost_places(self, ceilings: [Size?] = []) -> List<i128> {
 
       invariant every done in starting[..index] { places[done.end] - places[at] >= done.width }
 
-      make_room(edit places, span, ceilings)
+      move_end(edit places, span, ceilings)
     }
 
     prove every span in @spans { span.start != at or starting.has(span) }
@@ -113,7 +112,7 @@ pub fn Floors.leftmost_places(self, ceilings: [Size?] = []) -> List<i128> {
 
 // Moves a span's end far enough from its start, whose place is settled. A column with a ceiling
 // pulls the boundary before it along.
-fn make_room(edit places: [i128], span: SpanFloor, ceilings: [Size?]) {
+fn move_end(edit places: [i128], span: SpanFloor, ceilings: [Size?]) {
   require span.end < places.size
   spec wanted = (old places)[span.start] + span.width
 

@@ -18,9 +18,9 @@ pub spec fn holds_words(widths: [Size], demands: Demands, asks: WordAsks) -> Boo
     and (every at, span in demands.spans { widths[span.start..span.end].sum() >= asks.spans[at] })
 }
 
-// Returns widths between the least ones and the total. There are two ways to give a span's words
-// their room. Sharing it by weight comes first, since that's what weights are for. Packing takes
-// less where spans overlap, so it's chosen if sharing would cut a word and packing fits.
+// Returns widths that meet the minimums, and give words as much of their room as the total allows.
+// A span's room is shared by weight, unless that would cut a word and packing it fits. Packing can
+// take less, since overlapping spans then use the columns that they have in common.
 pub fn make_room(
   demands: Demands,
   asks: WordAsks,
