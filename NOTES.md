@@ -15,39 +15,49 @@ Rules 1 to 8 hold of an unpaged table, and of all of a table's pages together.
 11. If I set a label, every page shows exactly one, whole once it's cleaned and made from its own number and the true number of pages, or else the pages are refused. If I set none, no page has a line for one or leaves room for one.
 
 ## Other rules
-- The measure is asked about one character as a person sees it (a grapheme), and must give a space 1, since lines are padded with spaces.
-- A column's minimum rises to what its cells need.
-- A decimal-aligned number is never cut, since part of an amount reads as another amount. The table is refused instead.
-- A mark that follows a digit is that number's, even with no digit after it, as in `Q1: 12.`.
+
+### Text
 - Whitespace at the end of a cell's line is dropped, except for no-break spaces, and a line break at the very end of a cell adds no line.
-- Lines break at whitespace other than no-break spaces, after a zero-width space, and before a Chinese or Japanese letter or a wide opening bracket. They don't break before those two if a no-break space, an opening bracket or an opening quotation mark comes just before. A word that's wider than its cell is cut between characters, with no hyphen.
-- A line may also break where both of these hold:
+- An accent with no letter, or a sign such as U+0600 with nothing after it, is shown on a no-break space, so that it can't join the padding or a border.
+- Direction overrides, embeddings and isolates are shown as U+FFFD.
+- Text starts at the top of its cell. Centering puts an odd space on the right.
+- Titles and groups wrap and are never truncated. A group is centered, and a decimal column's title is aligned right. A group's columns have a row for their titles, even if those are all empty.
+
+### Where lines break
+- A line may break at whitespace other than no-break spaces, after a zero-width space, and before a Chinese or Japanese letter or a wide opening bracket. It doesn't break before those two if a no-break space, an opening bracket or an opening quotation mark comes just before.
+- It may also break where both of these hold, as on either side of `計：` in `合計：-1,200円`:
   - Before the place comes a Chinese or Japanese letter, alone or followed by any run of closing brackets, closing quotation marks, or `ー 。 、 ， ： ； ！ ？ :`.
   - After it comes a letter other than `ー` or a digit, of any script, or a currency sign, an opening bracket, an opening quotation mark, or one of `+ - − ▲ △`.
 - The half-width `ｰ` counts as `ー`. Other forms of the listed signs, such as `｡ ､ ＋ －`, don't count, so `残高－1,200` has no place to break after `高`.
 - A Chinese or Japanese letter is any character of the Han, Hiragana or Katakana script, so `々` and `〇` count. Brackets may be narrow or wide. The straight quotes `"` and `'` neither open nor close, and nor do `<` and `>`.
-- Each place where a line may break also ends a word when columns are given width so that words needn't be cut.
-- In the round that keeps words whole, a word that can't be whole at any choice of widths that meets the minimums and `max_width` asks for no more than its cell's fair share. That's `max_width` times the number of columns that the cell covers, divided by the table's number of columns, rounded down, and it counts any gaps that the cell spans. A word that fits only without its indentation can be whole, so it asks for both.
-- Indentation stays on a wrapped line's first part, if the first word fits after it, and is otherwise dropped. When columns are given width, the first word asks for room for its indentation too, even if that's one space.
-- An accent with no letter, or a sign such as U+0600 with nothing after it, is shown on a no-break space, so that it can't join the padding or a border.
-- Direction overrides, embeddings and isolates are shown as U+FFFD. Right-to-left text isn't reordered.
-- The direction marks U+200E, U+200F and U+061C are left as they are, since Arabic and Hebrew amounts are written with them.
-- Titles and groups wrap and are never truncated. A group is centered, and a decimal column's title is aligned right.
-- Text starts at the top of its cell. Centering puts an odd space on the right.
-- A dot that has digits only after it isn't a decimal mark if it ends an abbreviation, as in `Rs.5` and `S/.5`, or if the whole part that those digits begin has a mark of its own, as in `₹.75.00`. A last dot with no digit after it isn't such a mark, so `p = .05.` and `₹.75.` line up on their first dot.
-- The spaces that can group a number's digits are Unicode's whitespace, so a zero-width space ends a number.
+- A word that's wider than its cell is cut between characters, with no hyphen.
+- Indentation stays on a wrapped line's first part if the first word fits after it, and is otherwise dropped.
+
+### Widths
+- A wrapping cell needs room for its widest character other than a space, and a truncated one for its text or the ellipsis, whichever is narrower. A span counts the gaps that it covers toward all that it needs or asks for.
+- In the round that keeps words whole, each word asks for its width, and a line's first word for its indentation too, even if that's one space. No word takes a column past its `preferred_width`.
+- A word that can't be whole at any choice of widths that meets the minimums and `max_width` asks for no more than its cell's fair share, though the cell's other words still ask for all of theirs. The share is `max_width` times the number of columns that the cell covers, divided by the table's number of columns, rounded down. A word that fits only without its indentation can be whole, so it asks for both.
+- What a span's words lack is shared among its columns by weight. If that leaves no room for some word with its indentation, and other widths have room for all, the round gives the narrowest of those, with each boundary as far left as it can be.
+- What a span lacks of its longest line is shared by weight among its columns that have no `preferred_width`. If they all have one, or there's too little room for whole words, what it lacks of its minimum goes to its last column.
+- A column of weight 0 comes after the others in each round, so its words still come before their preferences. Where columns have an equal right to a unit of width, the leftmost gets it.
+
+### Decimals
+- A number's whole part is a run of digits, and goes on past only these, so `1,20,000` and `1 200` are each one number, while `120±15`, `12:30` and `120 15` are each two:
+  - One of `, . ' ’ _ ，`, U+060C or U+066C that isn't the decimal mark, if at least two digits follow it.
+  - One space, if exactly three digits follow it. That's any of Unicode's whitespace, which has the no-break spaces but not the zero-width one.
+- A mark that follows a digit is that number's, even with no digit after it, as in `Q1: 12.`.
+- A mark that has digits only after it is their number's, as in `.85 0.03`, unless it ends an abbreviation, as in `Rs.5` and `S/.5`, or the whole part after it has a mark of its own, as in `₹.75.00`. A last dot with no digit after it isn't such a mark, so `p = .05.` and `₹.75.` line up on their first dot.
+
+### Spans and borders
+- The functions of the places that a span covers aren't called. If a span wants more height, its last row grows.
 - A spanning cell takes its overflow and decimal mark from its first column. Its numbers line up with those that span the same columns.
-- If all of a span's columns have a `preferred_width`, or there's too little room for whole words, what it lacks of its minimum goes to its last column.
-- What a span's words lack is shared by weight. If that leaves no room for some word with its indentation, and other widths have room for all, the round that keeps words whole gives the narrowest of those, with each boundary as far left as it can be. No word takes a column past its `preferred_width`.
-- Where columns have an equal right to a unit of width, the leftmost gets it.
 - Where a wide horizontal stroke can't fill a rule exactly, hyphens make up the rest, or spaces if the measure doesn't make a hyphen 1 wide.
 - A measure has to give usable widths for the style's glyphs and the ellipsis, even those that a table doesn't draw.
 - A table with no columns, or with neither rows nor a header, has no lines and no pages, and is never refused.
-- Filling a `max_width` that no memory could hold is the caller's mistake, and gets no failure of its own.
 
 ### Pages
-- Widths, wrapping, truncation, decimal alignment and each row's height are settled once for the whole table.
-- Each page has its frame, the whole header and at least one line of a row, with junctions that suit the cells on that page. Short pages aren't padded.
+- Wrapping, truncation, decimal alignment and each row's height are settled once for the whole table. What's split goes on where it left off.
+- A page of rows has at least one line of a row, and junctions that suit the cells on that page.
 - Of the places within its height, a page ends at the last one of the first kind that has any:
   1. After the table's last row, or between two rows that are neither kept together nor joined by a span.
   2. Between two rows that aren't kept together.
@@ -57,11 +67,10 @@ Rules 1 to 8 hold of an unpaged table, and of all of a table's pages together.
 - Two rows are kept together if either asks for it. Keeping with a row that doesn't exist means nothing.
 - A place between two rows comes before any rule there, and a row that starts a page loses its rule. If a span has text on that rule's line, the line stays as the row's first, with spaces in place of the rule, so it may be all that a page shows of the row. An empty line of a span isn't text, but a line with any character is, even an invisible one.
 - A span that goes on from an earlier page doesn't make the row where it began one of this page's rows.
-- A height is refused only after the unpaged table's failures, if it can't hold the frame, the header with its rule, one line of a row and any label. A header with no rows is one page, with no row indexes, and needs just its unpaged height and any label's line.
+- A header with no rows needs just its unpaged height and any label's line.
+- The unpaged table's failures come first, then `TooShort`, then a `BadMeasure` for a character of any label, and last `NoRoomForLabel`.
 
 ### Labels
-- A label is its page's last line, straight below the frame, or the last row if there's no frame. It's aligned right and ends at the table's right edge, with no border or padding. An empty one is a line of spaces.
+- A label comes straight below the frame, or the last row if there's no frame, and ends at the table's right edge, with no border or padding. An empty one is a line of spaces.
 - Its line counts toward the height, so pages end where they would with no label and a height of one less.
-- Each line break in a label, with CR LF as one, becomes one space. Then it's treated as a cell's line is.
-- A label never changes a column's width. If any is wider than the table once it's cleaned, the pages are refused, with the widest label's width.
-- Labels are made once the pages are counted, so a `BadMeasure` for a character of any label comes after a height's refusal, and a label's refusal comes last.
+- Each line break in a label, with CR LF as one, becomes one space. Then it's cleaned as a cell's line is, and only then does it have to fit.

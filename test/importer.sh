@@ -25,6 +25,12 @@ done
 # This is the paged example.
 stet prove
 
+# The third block is a measure for the first example, under which its strokes are 2 wide.
+block stet 1 | sed 's/max_width: 32,/max_width: 32, measure: east_asian,/' > src/main.stet
+block stet 3 >> src/main.stet
+stet run > printed.txt
+test "$(head -n 1 printed.txt)" = '┌────────┬─────┐'
+
 block stet 1 | sed 's/max_width: 32,/max_width: 32, measure: code_points,/' > src/main.stet
 echo 'fn code_points(character: Str) -> Int { character.char_count() }' >> src/main.stet
 stet prove
