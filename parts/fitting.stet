@@ -114,15 +114,15 @@ fn count_before_spaces(characters: [Character]) -> Size {
 // Returns how many characters the next line uses up. It ends between words if it can.
 fn next_break(characters: [Character], width: Size) -> Size {
   claim result <= characters.size and width_of(characters[..result]) <= width
-  claim result > 0 or characters.size == 0 or characters[0].is_space or characters[0].width > width
+  claim result > 0 or characters.size == 0 or characters[0].width > width
   claim if is_inside_word(characters, result) { must_cut(characters, 0, result, width) }
 
   fitting = count_fitting(characters, width)
   if fitting == characters.size { return fitting }
   if characters[1..fitting + 1].find_last_where(can_break_before) is some(at) { return at + 1 }
 
-  // The first word doesn't fit. It's cut only once it has lost any indentation.
-  if characters[0].is_space { 0 } else { fitting }
+  // The first word doesn't fit. It's cut only once a lone space before it has been used up too.
+  if characters[0].is_space { min(fitting, 1) } else { fitting }
 }
 
 fn wrap_runs(characters: [Character], width: Size) -> List<Run> {
